@@ -1,0 +1,3 @@
+# Consultation responses and campaigns
+
+An HTTP service on Postgres for public consultations. SPEC.md says what it's for.

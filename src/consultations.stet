@@ -1,16 +1,30 @@
 // The consultations that people can respond to.
 import json { Json }
 import sql { Row }
-import server/db { Page }
-import server/http { Anyone }
+import server/db { Page, Tx }
+import server/http { Anyone, Created }
 import server/owned
+import server/row
+import server/row_ids { Id }
 import server/verbs { Verbs }
-import ./access
+import ./access { Consultations, Supervisor }
 
-pub fn add_routes(edit router: http.Router<Text>) { router.read("GET /consultations", list) }
+pub fn add_routes(edit router: http.Router<Text>) {
+  router.read("GET /consultations", list)
+  router.change("POST /consultations", add)
+}
 
-data Consultation is Json, Row { id: Int, title: Text }
+data Consultation is Json, Row { id: Id<Consultations>, title: Text }
 
 fn list(_: Anyone, paging: owned.Wanted<100>) -> Page<Consultation> {
   db.page<Consultation>(access.consultations(), "id", paging.page())
+}
+
+type Title = Text where not it.is_blank() and it.char_count() <= 500, "must be 1 to 500 characters"
+data NewConsultation is Json { title: Title }
+
+fn add(supervisor: Supervisor, edit tx: Tx, new: NewConsultation) -> Created<Consultation> {
+  Created(row.required(tx.execute_one<Consultation>("""
+    insert into {access.editable_consultations(supervisor)} (title) values ({new.title}) returning *
+    """)))
 }

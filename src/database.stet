@@ -1,5 +1,13 @@
 // The tables, and the rules that the database keeps about them.
 import server/db
+import server/idempotency_sql
+import server/members
+import server/members_sql
+import server/session_sql
+
+pub const accounts: members_sql.Accounts = members_sql.Accounts {
+  options: members.Options { names: :emails },
+}
 
 pub type Migrations {}
 
@@ -11,5 +19,8 @@ pub Migrations is db.Schema {
       "create_consultation",
       "create table consultation (id bigserial primary key, title text not null)",
     ),
+    members_sql.create_table,
+    session_sql.create_table,
+    idempotency_sql.create_table,
   ]
 }

@@ -7,10 +7,17 @@ import system
 import server/config
 import server/db { Db }
 import server/http
+import server/members
+import server/members_sql
+import server/session
+import server/session_sql
+import ./access { Role }
+import ./accounts
 import ./consultations
 import ./database
 
 fn add_routes(edit router: http.Router<Text>) {
+  accounts.add_routes(edit router)
   consultations.add_routes(edit router)
   router.health("/healthz", () => true)
 }
@@ -19,15 +26,25 @@ pub fn main() {
   system.private_file_modes()
   host = settings.host("HOST") else "127.0.0.1"
   port = settings.port("PORT") else 8080
-  http_config = http.Config { max_body: 65_536 }
+  http_config = http.Config { max_body: 65_536, staff_role: Role.analyst.rank }
   http_config.validate(host)  // This comes first, since a migration can't be undone.
 
   var opened = db.open_from_settings(db.all_read_committed())
   opened.migrate<database.Migrations>()
+  with Db = opened {
+    members.add_admin_from_env("ADMIN_EMAIL", "ADMIN_PASSWORD", database.accounts, Role.admin.rank)
+  }
 
   cores.each(config.core_count(port), _ => {
-    with Db = opened {
-      http.serve(host, port, http_config, _ => :unknown, http.json_errors, add_routes)
+    with Db = opened, session.Sessions = session_sql.in_db() {
+      http.serve(
+        host,
+        port,
+        http_config,
+        request => members_sql.identify_caller(request, database.accounts),
+        http.json_errors,
+        add_routes,
+      )
     }
   })
 }

@@ -1,0 +1,31 @@
+expect cut("One.") == ["One."]
+expect cut("One,\nwrapped.\n\nTwo.\n") == ["One,\nwrapped.\n\n", "Two.\n"]
+expect cut("\n\n One.\r\n \t\r\n\r\n  Two.\n\n") == ["\n\n One.\r\n \t\r\n\r\n", "  Two.\n\n"]
+expect cut("Één.\n\u{a0}\n二。") == ["Één.\n\u{a0}\n", "二。"]
+
+expect normalized(" Don’t  close\r\nthe “CAFÉ”.\n\n") == `don't close the "café".`
+expect normalized("\u{feff}cafe\u{301}") == normalized("café")
+expect normalized("Close it.") != normalized("Close it?")
+expect normalized("10² homes") != normalized("102 homes")
+
+type Line = words | indented | empty | spaces
+
+table Line.text(self) -> Str {
+  :words    => "Some words.\n"
+  :indented => "  é\r\n"
+  :empty    => "\n"
+  :spaces   => " \t\r\n"
+}
+
+test "each run of lines with words is one part" (lines: List<Line>) {
+  var runs = 0, was_in_run = false
+  for line in lines {
+    is_in_run = line is :words | :indented
+    if is_in_run and not was_in_run { runs += 1 }
+    was_in_run = is_in_run
+  }
+
+  parts = cut(lines.map(line => line.text()).join(""))
+  expect parts.size == max(runs, 1)
+  expect runs == 0 or parts.all(part => not is_blank(part))
+}

@@ -3,7 +3,8 @@
 import error
 import json { Json }
 import sql
-import server/http { Staff }
+import server/db { Tx }
+import server/http { SignedIn, Staff }
 import server/members
 import server/row_ids
 import server/tables
@@ -41,7 +42,60 @@ pub Consultations is row_ids.Table {
   fn column() -> row_ids.Column { Consultations.whole().ids_in("id") }
 }
 
+pub type Responses {}
+
+Responses is tables.Shared {
+  name = "response"
+  fixed = ["consultation_id", "member_id"]
+}
+
+pub type Parts {}
+Parts is tables.Shared { name = "part" }
+
+pub type Paragraphs {}
+Paragraphs is tables.Shared { name = "paragraph" }
+
+// ## Reading
+
 pub fn consultations() -> sql.Rows<Consultations> { Consultations.rows().read_only() }
+
+pub fn own_responses(me: SignedIn<Text>) -> sql.Rows<Responses> {
+  Responses.rows().where("member_id = {me.id}").read_only()
+}
+
+pub fn own_parts(me: SignedIn<Text>) -> sql.Rows<Parts> {
+  Parts.rows().where("response_id in (select id from {own_responses(me)})").read_only()
+}
+
+// ## Writing
+
+// A write to a consultation decides by what others have sent, so its writers take turns. Its rows
+// can only be written with a Turn, which lasts until the transaction ends.
+pub check Turn { pub readonly consultation: Int }
+
+// Fails with 404 if there's no such consultation.
+pub fn take_turn(edit tx: Tx, consultation: Int) -> Turn {
+  locked =
+    tx.one<Int>("select id from {Consultations.rows()} where id = {consultation} for no key update")
+  Turn { consultation: error.found(locked) }
+}
+
+pub fn editable_response(turn: Turn, me: SignedIn<Text>) -> sql.Writable<Responses, sql.Everyone> {
+  Responses.rows().restrict_to("consultation_id = {turn.consultation} and member_id = {me.id}")
+}
+
+pub fn editable_parts(turn: Turn, me: SignedIn<Text>) -> sql.Writable<Parts, sql.Everyone> {
+  Parts.rows().restrict_to("response_id = (select id from {editable_response(turn, me)})")
+}
+
+pub fn editable_paragraphs(turn: Turn) -> sql.Writable<Paragraphs, sql.Everyone> {
+  Paragraphs.rows().restrict_to("consultation_id = {turn.consultation}")
+}
+
+pub fn unsent_paragraphs(turn: Turn) -> sql.Writable<Paragraphs, sql.Everyone> {
+  editable_paragraphs(turn)
+    .where("not exists (select 1 from {Parts.rows()} where part.paragraph_id = paragraph.id)")
+}
 
 pub fn editable_consultations(_: Supervisor) -> sql.Writable<Consultations, sql.Everyone> {
   Consultations.rows()

@@ -1,5 +1,6 @@
 // The tables, and the rules that the database keeps about them.
 import server/db
+import server/db_rules
 import server/idempotency_sql
 import server/members
 import server/members_sql
@@ -22,5 +23,49 @@ pub Migrations is db.Schema {
     members_sql.create_table,
     session_sql.create_table,
     idempotency_sql.create_table,
+
+    // A paragraph has no text of its own. Each response keeps its sender's exact copy, as a part,
+    // so nobody's response depends on another's.
+    db.step(
+      "create_response",
+      """
+        create table response (
+          id bigserial primary key,
+          consultation_id bigint not null references consultation,
+          member_id text not null references st_member,
+          name text not null,
+          publication text not null check (publication in ('named', 'anonymous', 'confidential')),
+          digest bytea not null,
+          submitted_at timestamptz not null default now(),
+          constraint one_response_each unique (member_id, consultation_id));
+        create index response_by_consultation on response (consultation_id, id);
+        create table paragraph (
+          id bigserial primary key,
+          consultation_id bigint not null references consultation,
+          fingerprint bytea not null,
+          unique (consultation_id, fingerprint));
+        create table part (
+          response_id bigint not null references response on delete cascade,
+          position integer not null,
+          paragraph_id bigint not null references paragraph,
+          text text not null,
+          primary key (response_id, position));
+        create index part_by_paragraph on part (paragraph_id, response_id)
+        """,
+    ),
+    db_rules.always(
+      "parts_rebuild_response",
+      "response",
+      """
+        digest = (
+          select sha256(convert_to(string_agg(text, '' order by position), 'UTF8'))
+          from part where response_id = response.id)
+        """,
+    ),
+    db_rules.always(
+      "paragraph_has_sender",
+      "paragraph",
+      "exists (select 1 from part where paragraph_id = paragraph.id)",
+    ),
   ]
 }

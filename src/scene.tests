@@ -1,5 +1,6 @@
 // Helpers for the tests that run the real server beside an empty database.
 import json
+import sql
 import server/db { Schema }
 import server/scenarios { Reply, TestClient, anonymous, as_user }
 import server/test_db
@@ -31,4 +32,30 @@ pub fn add_staff(name: Str, role: Str) -> TestClient {
   account = anonymous().post("/accounts", login_of(name))
   expect give_role(logged_in("admin"), account.text_at("id"), role).status() == 204
   as_user(name).with_login(account)
+}
+
+// Runs a scene on a server that has consultation 1.
+pub fn with_consultation(scene: fn()) {
+  with_server(() => {
+    expect logged_in("admin").post("/consultations", `{"title":"Libraries"}`).int_at("id") == 1
+    scene()
+  })
+}
+
+pub const own_response: Str = "/consultations/1/response"
+
+pub fn submission(name: Str, text: Str, publication: Str = "named") -> Text {
+  json.object().put("name", name).put("publication", publication).put("text", text).finish()
+}
+
+// Signs someone up, and sends their response to consultation 1.
+pub fn respondent(name: Str, text: Str, publication: Str = "named") -> TestClient {
+  client = signed_up(name)
+  expect client.put(own_response, submission(name, text, publication)).status() == 201
+  client
+}
+
+pub fn count_of(query: Sql) -> Int {
+  cell = test_db.rows(query)[0][0] else panic("a count is never null")
+  cell.to_int() else panic("a count is a number")
 }

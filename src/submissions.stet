@@ -1,0 +1,118 @@
+// A respondent's own response: sending it, replacing it and reading it back.
+import error
+import json { Json }
+import sha256
+import sql { Row }
+import server/db { Tx }
+import server/http { SignedIn }
+import server/row
+import server/verbs { Verbs }
+import ./access { Turn }
+import ./letter
+import ./publication { Publication }
+
+const max_letter_bytes = 100_000
+const max_paragraphs = 1_000
+
+pub fn add_routes(edit router: http.Router<Text>) {
+  router.query("GET /consultations/:consultation/response", show)
+
+  // JSON may spell a byte with six. A repeat is harmless, so no idempotency key is kept, since its
+  // hash of the letter could outlast a withdrawal.
+  router.with(http.Options { max_body: 7 * max_letter_bytes }, group => {
+    group.change("PUT /consultations/:consultation/response", submit, key: :ignored)
+  })
+}
+
+data Stored is Row { id: Int, name: Text, publication: Publication, submitted_at: Moment }
+
+data OwnResponse is Json {
+  id: Int,
+  name: Text,
+  publication: Publication,
+  submitted_at: Moment,
+  text: Text,
+}
+
+fn show(me: SignedIn<Text>, edit tx: Tx, consultation: Int) -> OwnResponse {
+  Stored { id, name, publication, submitted_at } = error.found(
+    tx.one<Stored>(
+      "select * from {access.own_responses(me)} where consultation_id = {consultation}"
+    )
+  )
+  parts = tx.all<Text>(
+    "select text from {access.own_parts(me)} where response_id = {id} order by position"
+  )
+  OwnResponse { id, name, publication, submitted_at, text: letter.rebuild(parts) }
+}
+
+type Name = Text
+  where not letter.is_blank(it) and it.char_count() <= 200, "must be 1 to 200 characters"
+
+type Letter = Text
+  where not letter.is_blank(it) and it.size <= max_letter_bytes, "must be 1 to 100,000 bytes"
+
+// `publication` has no default, so that nobody is named without choosing it.
+data Submission is Json { name: Name, publication: Publication, text: Letter }
+
+// A part of a letter that hasn't been saved yet.
+data Draft { text: Text, fingerprint: [u8; 32] }
+
+fn drafts_of(sent: Submission) -> List<Draft> {
+  parts = letter.cut(sent.text)
+  if parts.size > max_paragraphs {
+    fail error.bad_request("a response can have 1,000 paragraphs")
+  }
+
+  parts.map(text => Draft { text, fingerprint: sha256.sha256(letter.normalized(text)) })
+}
+
+data NewPart is Row { response_id: Int, position: Int, paragraph_id: Int, text: Text }
+
+fn submit(me: SignedIn<Text>, edit tx: Tx, consultation: Int, sent: Submission) -> http.Response {
+  drafts = drafts_of(sent)
+  digest = sha256.sha256(sent.text)
+
+  turn = access.take_turn(edit tx, consultation)
+  (response, parts) = (access.editable_response(turn, me), access.editable_parts(turn, me))
+  is_first = tx.one<Int>("select id from {response}") is none
+  earlier = tx.execute_all<Int>("delete from {parts} where true returning paragraph_id")
+  paragraphs = add_paragraphs(edit tx, turn, drafts)
+
+  id = row.required(tx.execute_one<Int>("""
+    insert into {response} (consultation_id, member_id, name, publication, digest)
+    values ({consultation}, {me.id}, {sent.name}, {sent.publication}, {digest})
+    on conflict (member_id, consultation_id) do update set name = excluded.name,
+      publication = excluded.publication, digest = excluded.digest, submitted_at = now()
+    returning id
+    """))
+  _ = tx.insert_all(parts, List.filled_by(drafts.size, position => NewPart {
+    response_id: id,
+    position,
+    paragraph_id: paragraphs[position],
+    text: drafts[position].text,
+  }))
+
+  // This comes last, so that a paragraph that's in both letters stays the same one.
+  tx.execute("delete from {access.unsent_paragraphs(turn)} where id = any({earlier})")
+  http.json(if is_first { 201 } else { 200 }, json.object().put("id", id).finish())
+}
+
+data NewParagraph is Row { consultation_id: Int, fingerprint: [u8; 32] }
+data Known is Row { id: Int, fingerprint: [u8; 32] }
+
+// Adds the paragraphs that nobody has sent before, and returns the id of each draft's paragraph.
+fn add_paragraphs(edit tx: Tx, turn: Turn, drafts: [Draft]) -> List<Int> {
+  paragraphs = access.editable_paragraphs(turn)
+  new = drafts.map(draft => NewParagraph {
+    consultation_id: turn.consultation,
+    fingerprint: draft.fingerprint,
+  })
+
+  _ = tx.insert_all(paragraphs, new, on_conflict: "(consultation_id, fingerprint) do nothing")
+
+  fingerprints = drafts.map(draft => draft.fingerprint)
+  known = tx.all<Known>("select * from {paragraphs} where fingerprint = any({fingerprints})")
+  ids = Map.of(known, paragraph => (paragraph.fingerprint, paragraph.id))
+  drafts.map(draft => ids.get(draft.fingerprint) else panic("each paragraph was just added"))
+}

@@ -32,6 +32,13 @@ pub fn permission_to_set_roles(staff: Staff<Text>) -> members.Permission {
   members.as_staff(staff)
 }
 
+pub fn is_staff(role: Int) -> Bool { role >= Role.analyst.rank }
+
+pub fn permission_to_leave(me: SignedIn<Text>) -> members.Permission {
+  if me.role >= Role.admin.rank { fail error.forbidden("an admin can't delete their account") }
+  members.as_self()
+}
+
 // ## Tables
 
 pub type Consultations {}
@@ -80,11 +87,20 @@ pub fn take_turn(edit tx: Tx, consultation: Int) -> Turn {
   Turn { consultation: error.found(locked) }
 }
 
-pub fn editable_response(turn: Turn, me: SignedIn<Text>) -> sql.Writable<Responses, sql.Everyone> {
+// One person's writes take turns too, so that a withdrawal can tell whether it's their last. Take
+// this lock before any Turn, or two writes could wait for each other.
+pub check Sender { pub readonly id: Text }
+
+pub fn lock_sender(edit tx: Tx, me: SignedIn<Text>) -> Sender {
+  _ = tx.one<Text>("select pg_advisory_xact_lock(hashtextextended({me.id}, 0))::text")
+  Sender { id: me.id }
+}
+
+pub fn editable_response(turn: Turn, me: Sender) -> sql.Writable<Responses, sql.Everyone> {
   Responses.rows().restrict_to("consultation_id = {turn.consultation} and member_id = {me.id}")
 }
 
-pub fn editable_parts(turn: Turn, me: SignedIn<Text>) -> sql.Writable<Parts, sql.Everyone> {
+pub fn editable_parts(turn: Turn, me: Sender) -> sql.Writable<Parts, sql.Everyone> {
   Parts.rows().restrict_to("response_id = (select id from {editable_response(turn, me)})")
 }
 

@@ -15,12 +15,14 @@ import ./access { Role }
 import ./accounts
 import ./consultations
 import ./database
+import ./withdrawals
 import ./submissions
 
 fn add_routes(edit router: http.Router<Text>) {
   accounts.add_routes(edit router)
   consultations.add_routes(edit router)
   submissions.add_routes(edit router)
+  withdrawals.add_routes(edit router)
   router.health("/healthz", () => true)
 }
 

@@ -59,3 +59,12 @@ pub fn count_of(query: Sql) -> Int {
   cell = test_db.rows(query)[0][0] else panic("a count is never null")
   cell.to_int() else panic("a count is a number")
 }
+
+// Whether any table, including the library's, has this text.
+pub fn is_stored(text: Str) -> Bool {
+  everything = test_db.rows("""
+    select query_to_xml(format('select * from %I', tablename), true, false, '')::text
+    from pg_tables where schemaname = 'public'
+    """)
+  everything.any(cells => cells[0] is some(dump) and dump.contains(text))
+}

@@ -73,8 +73,9 @@ fn submit(me: SignedIn<Text>, edit tx: Tx, consultation: Int, sent: Submission) 
   drafts = drafts_of(sent)
   digest = sha256.sha256(sent.text)
 
+  sender = access.lock_sender(edit tx, me)
   turn = access.take_turn(edit tx, consultation)
-  (response, parts) = (access.editable_response(turn, me), access.editable_parts(turn, me))
+  (response, parts) = (access.editable_response(turn, sender), access.editable_parts(turn, sender))
   is_first = tx.one<Int>("select id from {response}") is none
   earlier = tx.execute_all<Int>("delete from {parts} where true returning paragraph_id")
   paragraphs = add_paragraphs(edit tx, turn, drafts)

@@ -1,0 +1,45 @@
+// Withdrawing a response, or all of them. An account is its owner's identity, so it goes with their
+// last response.
+import error
+import server/db { Tx }
+import server/http { SignedIn }
+import server/members
+import server/verbs { Verbs }
+import ./access { Sender }
+import ./database
+
+// No idempotency key is kept, since it would record who had withdrawn.
+pub fn add_routes(edit router: http.Router<Text>) {
+  router.change("DELETE /consultations/:consultation/response", withdraw, key: :ignored)
+  router.change("DELETE /account", leave, key: :ignored)
+}
+
+fn withdraw(me: SignedIn<Text>, edit tx: Tx, consultation: Int) {
+  erase_response(edit tx, access.lock_sender(edit tx, me), consultation)
+  if not access.is_staff(me.role) and consultations_answered(edit tx, me).is_empty() {
+    members.remove_account(edit tx, me.id, access.permission_to_leave(me), database.accounts)
+  }
+}
+
+fn leave(me: SignedIn<Text>, edit tx: Tx) {
+  permission = access.permission_to_leave(me)
+  sender = access.lock_sender(edit tx, me)
+  for consultation in consultations_answered(edit tx, me) {
+    erase_response(edit tx, sender, consultation)
+  }
+
+  members.remove_account(edit tx, me.id, permission, database.accounts)
+}
+
+// These are sorted, so that two people who leave at once take their turns in the same order.
+fn consultations_answered(edit tx: Tx, me: SignedIn<Text>) -> List<Int> {
+  tx.all<Int>("select consultation_id from {access.own_responses(me)} order by consultation_id")
+}
+
+fn erase_response(edit tx: Tx, sender: Sender, consultation: Int) {
+  turn = access.take_turn(edit tx, consultation)
+  (response, parts) = (access.editable_response(turn, sender), access.editable_parts(turn, sender))
+  sent = tx.execute_all<Int>("delete from {parts} where true returning paragraph_id")
+  _ = error.found(tx.execute_one<Int>("delete from {response} where true returning id"))
+  tx.execute("delete from {access.unsent_paragraphs(turn)} where id = any({sent})")
+}

@@ -1,0 +1,85 @@
+import tasks
+import server/scenarios { anonymous, checkpoint }
+import ./scene {
+  add_staff, count_of, is_stored, logged_in, login_of, own_response, respondent, signed_up,
+  submission, with_consultation,
+}
+
+with scenarios
+
+const other_response: Str = "/consultations/2/response"
+
+fn with_two_consultations(scene: fn()) {
+  with_consultation(() => {
+    expect logged_in("admin").post("/consultations", `{"title":"Buses"}`).int_at("id") == 2
+    scene()
+  })
+}
+
+test "a withdrawal erases the sender and their own words, and leaves another's copy" {
+  with_consultation(() => {
+    since = checkpoint()
+    zelda = signed_up("zelda").with_header("idempotency-key", "k")
+    letter = "Keep it OPEN.\n\nI met my wife there."
+    expect zelda.put(own_response, submission("Zelda Quill", letter)).status() == 201
+    bo = respondent("bo", "Keep it open.\n")
+    traces: [Str] = ["zelda@example.com", "Zelda Quill", "OPEN", "my wife"]
+    for trace in traces { expect is_stored(trace) }
+
+    expect zelda.delete(own_response).status() == 204
+    for trace in traces { expect not is_stored(trace) and not since.was_logged(trace) }
+    expect count_of("select count(*) from paragraph") == 1
+    expect bo.get(own_response).text_at("text") == "Keep it open.\n"
+    expect zelda.get(own_response).status() == 401
+    expect anonymous().post("/login", login_of("zelda")).status() == 401
+  })
+}
+
+test "an account lasts while it has a response, or belongs to staff" {
+  with_two_consultations(() => {
+    (ann, al) = (respondent("ann", "Libraries."), add_staff("al", "analyst"))
+    expect ann.put(other_response, submission("Ann", "Buses.")).status() == 201
+    expect ann.delete(own_response).status() == 204
+    expect ann.delete(own_response).status() == 404
+    expect ann.get(other_response).text_at("text") == "Buses."
+
+    expect al.put(own_response, submission("Al", "Libraries.")).status() == 201
+    expect al.delete(own_response).status() == 204
+    expect al.get(own_response).status() == 404
+  })
+}
+
+test "deleting an account withdraws all of its responses" {
+  with_two_consultations(() => {
+    ann = respondent("ann", "Libraries.")
+    expect ann.put(other_response, submission("Ann", "Buses.")).status() == 201
+    for person in [ann, signed_up("bo")] { expect person.delete("/account").status() == 204 }
+    expect logged_in("admin").delete("/account").status() == 403
+    expect count_of("select count(*) from paragraph") == 0
+    expect count_of("select count(*) from st_member") == 1
+  })
+}
+
+test "withdrawing two responses at once still erases the account" {
+  with_two_consultations(() => {
+    ann = respondent("ann", "Libraries.")
+    expect ann.put(other_response, submission("Ann", "Buses.")).status() == 201
+    paths = [own_response, other_response]
+    statuses = simulate(only: [], () => tasks.map_index(2, i => ann.delete(paths[i]).status()))
+    expect statuses == [204, 204] and not is_stored("ann@example.com")
+  })
+}
+
+test "a paragraph is kept for someone who sends it as its last sender withdraws" {
+  with_consultation(() => {
+    (ann, bo) = (respondent("ann", "Keep it open."), signed_up("bo"))
+    statuses = simulate(only: [], () => {
+      tasks.all(
+        () => ann.delete(own_response).status(),
+        () => bo.put(own_response, submission("Bo", "Keep it open.")).status(),
+      )
+    })
+
+    expect statuses == (204, 201) and bo.get(own_response).text_at("text") == "Keep it open."
+  })
+}

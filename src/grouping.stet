@@ -1,0 +1,77 @@
+// The rule that decides which group a letter goes in.
+
+// Shorter paragraphs are mostly greetings and sign-offs, which unrelated letters share.
+const min_telling_bytes = 40
+
+// How much a paragraph, in its normalized form, says about where a letter came from.
+pub fn weight_of(paragraph: Str) -> Size {
+  if paragraph.size >= min_telling_bytes { paragraph.size } else { 0 }
+}
+
+// A number of distinct paragraphs, and their total weight.
+pub data Extent { paragraphs: Size, weight: Size }
+
+// A letter beside another text.
+pub data Comparison { letter: Extent, other: Extent, common: Extent }
+
+fn Comparison.is_same(self) -> Bool {
+  0 < @common.paragraphs
+    and @common.paragraphs == @letter.paragraphs
+    and @common.paragraphs == @other.paragraphs
+}
+
+// This goes by the shorter text, so that a long personal addition doesn't hide a form letter.
+fn Comparison.is_alike(self) -> Bool {
+  @is_same() or (@common.weight > 0 and 2 * @common.weight >= min(@letter.weight, @other.weight))
+}
+
+// A group, compared by its shared text, or by its one response if that's all it has. It's loose if
+// it has one response, which no supervisor put there.
+pub data Candidate { group: Int, comparison: Comparison, is_loose: Bool }
+
+// The letter joins `group`, or starts its own. The `absorbed` groups are joined to that one.
+pub data Placement { group: Int?, absorbed: List<Int> }
+
+// Of the groups that are alike, the letter joins the one that it shares most with. Ties go to the
+// one with the least other text, and then to the first.
+pub fn place(candidates: [Candidate]) -> Placement {
+  claim (result.group is none) == not candidates.any(each => each.comparison.is_alike())
+  claim if result.group is some(group) {
+    any chosen in candidates {
+      chosen.group == group and chosen.comparison.is_alike() and every other in candidates {
+        if other.comparison.is_alike() {
+          other.comparison.common.weight <= chosen.comparison.common.weight
+        }
+      }
+    }
+  }
+
+  // A greeting in common isn't enough to put someone in a campaign.
+  claim every group: Int {
+    if result.group == group or result.absorbed.has(group) {
+      any each in candidates {
+        each.group == group and (each.comparison.common.weight > 0 or each.comparison.is_same())
+      }
+    }
+  }
+
+  // A submission never merges campaigns, or undoes a supervisor's division.
+  claim every group in result.absorbed {
+    any each in candidates { each.group == group and each.is_loose }
+  }
+
+  alike = candidates.filter(each => each.comparison.is_alike())
+  best = alike.min_by(each => {
+    Comparison { other, common, .. } = each.comparison
+    (-common.weight, -common.paragraphs, other.paragraphs)
+  }) else return Placement { group: none, absorbed: [] }
+
+  absorbed = alike.filter(each => each.is_loose and each.group != best.group)
+  Placement { group: best.group, absorbed: absorbed.map(each => each.group) }
+}
+
+// Whether a replacement stays in the group of the letter that it's compared with. A supervisor's
+// choice holds until the letter is no longer like the one that they saw.
+pub fn keeps_group(change: Comparison, is_pinned: Bool) -> Bool {
+  if is_pinned { change.is_alike() } else { change.is_same() }
+}

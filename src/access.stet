@@ -2,7 +2,7 @@
 // these functions.
 import error
 import json { Json }
-import sql
+import sql { Row }
 import server/db { Tx }
 import server/http { SignedIn, Staff }
 import server/members
@@ -62,6 +62,9 @@ Parts is tables.Shared { name = "part" }
 pub type Paragraphs {}
 Paragraphs is tables.Shared { name = "paragraph" }
 
+pub type Groups {}
+Groups is tables.Shared { name = "letter_group" }
+
 // ## Reading
 
 pub fn consultations() -> sql.Rows<Consultations> { Consultations.rows().read_only() }
@@ -72,6 +75,27 @@ pub fn own_responses(me: SignedIn<Text>) -> sql.Rows<Responses> {
 
 pub fn own_parts(me: SignedIn<Text>) -> sql.Rows<Parts> {
   Parts.rows().where("response_id in (select id from {own_responses(me)})").read_only()
+}
+
+// Which group each response is in. It says nothing of the sender.
+pub data Membership is Row { response_id: Int, group_id: Int, is_pinned: Bool }
+
+pub fn memberships(consultation: Int) -> sql.Rows<Membership> {
+  """
+    select id as response_id, group_id, is_pinned from {Responses.rows()}
+    where consultation_id = {consultation}
+    """
+}
+
+// Where each paragraph was sent. A response may have the same one twice.
+pub data Sending is Row { response_id: Int, group_id: Int, position: Int, paragraph_id: Int }
+
+pub fn sendings(consultation: Int) -> sql.Rows<Sending> {
+  """
+    select response_id, group_id, position, paragraph_id
+    from {Parts.rows()} join {Responses.rows()} on response.id = part.response_id
+    where consultation_id = {consultation}
+    """
 }
 
 // ## Writing
@@ -111,6 +135,18 @@ pub fn editable_paragraphs(turn: Turn) -> sql.Writable<Paragraphs, sql.Everyone>
 pub fn unsent_paragraphs(turn: Turn) -> sql.Writable<Paragraphs, sql.Everyone> {
   editable_paragraphs(turn)
     .where("not exists (select 1 from {Parts.rows()} where part.paragraph_id = paragraph.id)")
+}
+
+pub fn editable_groups(turn: Turn) -> sql.Writable<Groups, sql.Everyone> {
+  Groups.rows().restrict_to("consultation_id = {turn.consultation}")
+}
+
+// Moves every response that's in one of the groups. This can't change what anyone sent.
+pub fn merge_groups(turn: Turn, from: [Int], into: Int) -> sql.Statement {
+  """
+    update {Responses.rows()} set group_id = {into}
+    where consultation_id = {turn.consultation} and group_id = any({from})
+    """
 }
 
 pub fn editable_consultations(_: Supervisor) -> sql.Writable<Consultations, sql.Everyone> {

@@ -25,10 +25,15 @@ pub Migrations is db.Schema {
     idempotency_sql.create_table,
 
     // A paragraph has no text of its own. Each response keeps its sender's exact copy, as a part,
-    // so nobody's response depends on another's.
+    // so nobody's response depends on another's, or on its group. A response is pinned once a
+    // supervisor has chosen its group.
     db.step(
       "create_response",
       """
+        create table letter_group (
+          id bigserial primary key,
+          consultation_id bigint not null references consultation,
+          unique (consultation_id, id));
         create table response (
           id bigserial primary key,
           consultation_id bigint not null references consultation,
@@ -37,12 +42,17 @@ pub Migrations is db.Schema {
           publication text not null check (publication in ('named', 'anonymous', 'confidential')),
           digest bytea not null,
           submitted_at timestamptz not null default now(),
+          group_id bigint not null,
+          is_pinned boolean not null,
+          foreign key (consultation_id, group_id) references letter_group (consultation_id, id),
           constraint one_response_each unique (member_id, consultation_id));
+        create index response_by_group on response (group_id, id);
         create index response_by_consultation on response (consultation_id, id);
         create table paragraph (
           id bigserial primary key,
           consultation_id bigint not null references consultation,
           fingerprint bytea not null,
+          weight integer not null,
           unique (consultation_id, fingerprint));
         create table part (
           response_id bigint not null references response on delete cascade,
@@ -66,6 +76,11 @@ pub Migrations is db.Schema {
       "paragraph_has_sender",
       "paragraph",
       "exists (select 1 from part where paragraph_id = paragraph.id)",
+    ),
+    db_rules.always(
+      "group_has_response",
+      "letter_group",
+      "exists (select 1 from response where group_id = letter_group.id)",
     ),
   ]
 }

@@ -15,6 +15,7 @@ import ./access { Role }
 import ./accounts
 import ./consultations
 import ./database
+import ./reading
 import ./withdrawals
 import ./submissions
 
@@ -23,6 +24,7 @@ fn add_routes(edit router: http.Router<Text>) {
   consultations.add_routes(edit router)
   submissions.add_routes(edit router)
   withdrawals.add_routes(edit router)
+  reading.add_routes(edit router)
   router.health("/healthz", () => true)
 }
 

@@ -68,3 +68,17 @@ pub fn is_stored(text: Str) -> Bool {
     """)
   everything.any(cells => cells[0] is some(dump) and dump.contains(text))
 }
+
+// A letter with a long paragraph for each word, so that each counts toward grouping.
+pub fn letter_of(words: Str) -> Text { words.words().map(word => paragraph_on(word)).join("\n\n") }
+
+pub fn paragraph_on(word: Str) -> Text { "I ask the minister to think again about matter {word}." }
+
+// The ids of the responses in each group of consultation 1, as in "1 2 | 3".
+pub fn grouped() -> Text {
+  groups = test_db.rows("""
+    select string_agg(id::text, ' ' order by id) from response
+    where consultation_id = 1 group by group_id order by min(id)
+    """)
+  groups.map(cells => cells[0] else panic("a group has a response")).join(" | ")
+}

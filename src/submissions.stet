@@ -7,7 +7,9 @@ import server/db { Tx }
 import server/http { SignedIn }
 import server/row
 import server/verbs { Verbs }
-import ./access { Turn }
+import ./access { Membership, Turn }
+import ./grouping
+import ./groups
 import ./letter
 import ./publication { Publication }
 
@@ -56,7 +58,7 @@ type Letter = Text
 data Submission is Json { name: Name, publication: Publication, text: Letter }
 
 // A part of a letter that hasn't been saved yet.
-data Draft { text: Text, fingerprint: [u8; 32] }
+data Draft { text: Text, fingerprint: [u8; 32], weight: Size }
 
 fn drafts_of(sent: Submission) -> List<Draft> {
   parts = letter.cut(sent.text)
@@ -64,7 +66,10 @@ fn drafts_of(sent: Submission) -> List<Draft> {
     fail error.bad_request("a response can have 1,000 paragraphs")
   }
 
-  parts.map(text => Draft { text, fingerprint: sha256.sha256(letter.normalized(text)) })
+  parts.map(text => {
+    normalized = letter.normalized(text)
+    Draft { text, fingerprint: sha256.sha256(normalized), weight: grouping.weight_of(normalized) }
+  })
 }
 
 data NewPart is Row { response_id: Int, position: Int, paragraph_id: Int, text: Text }
@@ -76,15 +81,19 @@ fn submit(me: SignedIn<Text>, edit tx: Tx, consultation: Int, sent: Submission) 
   sender = access.lock_sender(edit tx, me)
   turn = access.take_turn(edit tx, consultation)
   (response, parts) = (access.editable_response(turn, sender), access.editable_parts(turn, sender))
-  is_first = tx.one<Int>("select id from {response}") is none
-  earlier = tx.execute_all<Int>("delete from {parts} where true returning paragraph_id")
+  earlier = tx.one<Membership>("select id as response_id, group_id, is_pinned from {response}")
+  replaced = tx.execute_all<Int>("delete from {parts} where true returning paragraph_id")
   paragraphs = add_paragraphs(edit tx, turn, drafts)
+  place = groups.find_place(edit tx, turn, paragraphs, earlier, replaced)
 
   id = row.required(tx.execute_one<Int>("""
-    insert into {response} (consultation_id, member_id, name, publication, digest)
-    values ({consultation}, {me.id}, {sent.name}, {sent.publication}, {digest})
+    insert into {response}
+      (consultation_id, member_id, name, publication, digest, group_id, is_pinned)
+    values ({consultation}, {me.id}, {sent.name}, {sent.publication}, {digest}, {place.group},
+      {place.is_pinned})
     on conflict (member_id, consultation_id) do update set name = excluded.name,
-      publication = excluded.publication, digest = excluded.digest, submitted_at = now()
+      publication = excluded.publication, digest = excluded.digest, submitted_at = now(),
+      group_id = excluded.group_id, is_pinned = excluded.is_pinned
     returning id
     """))
   _ = tx.insert_all(parts, List.filled_by(drafts.size, position => NewPart {
@@ -94,12 +103,13 @@ fn submit(me: SignedIn<Text>, edit tx: Tx, consultation: Int, sent: Submission) 
     text: drafts[position].text,
   }))
 
-  // This comes last, so that a paragraph that's in both letters stays the same one.
-  tx.execute("delete from {access.unsent_paragraphs(turn)} where id = any({earlier})")
-  http.json(if is_first { 201 } else { 200 }, json.object().put("id", id).finish())
+  // This comes after the new parts, so that a paragraph that's in both letters stays the same one.
+  tx.execute("delete from {access.unsent_paragraphs(turn)} where id = any({replaced})")
+  groups.remove_if_empty(edit tx, turn, place.left)
+  http.json(if earlier is none { 201 } else { 200 }, json.object().put("id", id).finish())
 }
 
-data NewParagraph is Row { consultation_id: Int, fingerprint: [u8; 32] }
+data NewParagraph is Row { consultation_id: Int, fingerprint: [u8; 32], weight: Int }
 data Known is Row { id: Int, fingerprint: [u8; 32] }
 
 // Adds the paragraphs that nobody has sent before, and returns the id of each draft's paragraph.
@@ -108,6 +118,7 @@ fn add_paragraphs(edit tx: Tx, turn: Turn, drafts: [Draft]) -> List<Int> {
   new = drafts.map(draft => NewParagraph {
     consultation_id: turn.consultation,
     fingerprint: draft.fingerprint,
+    weight: draft.weight,
   })
 
   _ = tx.insert_all(paragraphs, new, on_conflict: "(consultation_id, fingerprint) do nothing")

@@ -83,7 +83,7 @@ test "the database refuses to change a letter's words, or to keep a paragraph th
     expect is_refused(db.unchecked("update part set position = -position"))
     expect is_refused(db.unchecked("update part set text = 'Three.' where text = 'Two.'"))
     expect is_refused(
-      db.unchecked("insert into paragraph (consultation_id, fingerprint) values (1, '')")
+      db.unchecked("insert into paragraph (consultation_id, fingerprint, weight) values (1, '', 0)")
     )
   })
 }

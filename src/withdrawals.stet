@@ -7,6 +7,7 @@ import server/members
 import server/verbs { Verbs }
 import ./access { Sender }
 import ./database
+import ./groups
 
 // No idempotency key is kept, since it would record who had withdrawn.
 pub fn add_routes(edit router: http.Router<Text>) {
@@ -40,6 +41,7 @@ fn erase_response(edit tx: Tx, sender: Sender, consultation: Int) {
   turn = access.take_turn(edit tx, consultation)
   (response, parts) = (access.editable_response(turn, sender), access.editable_parts(turn, sender))
   sent = tx.execute_all<Int>("delete from {parts} where true returning paragraph_id")
-  _ = error.found(tx.execute_one<Int>("delete from {response} where true returning id"))
+  group = error.found(tx.execute_one<Int>("delete from {response} where true returning group_id"))
   tx.execute("delete from {access.unsent_paragraphs(turn)} where id = any({sent})")
+  groups.remove_if_empty(edit tx, turn, [group])
 }

@@ -1,0 +1,133 @@
+// Every response is in one group, and a group of several is a campaign. A group stores no text. Its
+// shared text is worked out from its responses, so it can't be stale or outlast its senders.
+import sql { Row }
+import server/db { Tx }
+import server/row
+import ./access { Membership, Turn }
+import ./grouping { Candidate, Comparison, Extent }
+
+// A paragraph, and how many of a group's responses have it.
+pub data Tally is Row { group_id: Int, paragraph_id: Int, senders: Int, mean_position: F64 }
+
+fn tallies(consultation: Int, groups: [Int]) -> sql.Rows<Tally> {
+  """
+    select group_id, paragraph_id, count(distinct response_id) as senders,
+      avg(position)::float8 as mean_position
+    from {access.sendings(consultation)} where group_id = any({groups})
+    group by group_id, paragraph_id
+    """
+}
+
+// `left` has the groups that a submission may have emptied.
+pub data Place { group: Int, is_pinned: Bool, left: List<Int> }
+
+// Finds or makes the group for a letter that has these paragraphs. If it replaces an `earlier` one,
+// which had the paragraphs `replaced`, delete that one's parts first, or it would match itself.
+pub fn find_place(
+  edit tx: Tx,
+  turn: Turn,
+  paragraphs: [Int],
+  earlier: Membership?,
+  replaced: [Int],
+) -> Place {
+  letter = weigh(edit tx, turn, paragraphs)
+  var left = List<Int>()
+  if earlier is some(before) {
+    if grouping.keeps_group(compare(letter, weigh(edit tx, turn, replaced)), before.is_pinned) {
+      return Place { group: before.group_id, is_pinned: before.is_pinned, left }
+    }
+
+    left.push(before.group_id)
+  }
+
+  placement = grouping.place(candidates(edit tx, turn, letter, earlier?.response_id))
+  group = placement.group else add(edit tx, turn)
+  tx.execute(access.merge_groups(turn, placement.absorbed, group))
+  Place { group, is_pinned: false, left: left + placement.absorbed }
+}
+
+pub fn add(edit tx: Tx, turn: Turn) -> Int {
+  row.required(tx.execute_one<Int>("""
+    insert into {access.editable_groups(turn)} (consultation_id) values ({turn.consultation})
+    returning id
+    """))
+}
+
+pub fn remove_if_empty(edit tx: Tx, turn: Turn, groups: [Int]) {
+  tx.execute("""
+    delete from {access.editable_groups(turn)} where id = any({groups}) and not exists (
+      select 1 from {access.memberships(turn.consultation)} m where m.group_id = letter_group.id)
+    """)
+}
+
+data Weighed is Row { id: Int, weight: Size }
+
+// Returns each distinct paragraph once, oldest first.
+fn weigh(edit tx: Tx, turn: Turn, paragraphs: [Int]) -> List<Weighed> {
+  tx.all<Weighed>(
+    "select * from {access.editable_paragraphs(turn)} where id = any({paragraphs}) order by id"
+  )
+}
+
+fn extent_of(text: [Weighed]) -> Extent {
+  Extent { paragraphs: text.size, weight: text.sum(paragraph => paragraph.weight) }
+}
+
+fn compare(letter: [Weighed], other: [Weighed]) -> Comparison {
+  in_other = Set.of(other.map(paragraph => paragraph.id))
+  common = letter.filter(paragraph => in_other.has(paragraph.id))
+  Comparison { letter: extent_of(letter), other: extent_of(other), common: extent_of(common) }
+}
+
+// A group that's like the letter has one of these. If the letter has only short paragraphs, such a
+// group has them all, and the newest is likely to be the rarest.
+fn clues(letter: [Weighed]) -> List<Int> {
+  telling = letter.filter(paragraph => paragraph.weight > 0)
+  (if telling.is_empty() { letter.last_items(1) } else { telling[..] }).map(
+    paragraph => paragraph.id
+  )
+}
+
+data Overlap is Row {
+  group_id: Int,
+  is_loose: Bool,
+  paragraphs: Size,
+  weight: Size,
+  common_paragraphs: Size,
+  common_weight: Size,
+}
+
+// Returns the groups that may be like the letter, oldest first.
+fn candidates(edit tx: Tx, turn: Turn, letter: [Weighed], own_response: Int?) -> List<Candidate> {
+  near = tx.all<Int>("""
+    select distinct group_id from {access.sendings(turn.consultation)}
+    where paragraph_id = any({clues(letter)})
+    """)
+  ids = letter.map(paragraph => paragraph.id)
+  overlaps = tx.all<Overlap>("""
+    select tally.group_id, size = 1 and not is_pinned as is_loose,
+      count(*) as paragraphs, sum(weight) as weight,
+      count(*) filter (where paragraph.id = any({ids})) as common_paragraphs,
+      coalesce(sum(weight) filter (where paragraph.id = any({ids})), 0) as common_weight
+    from {tallies(turn.consultation, near)} tally
+    join {access.editable_paragraphs(turn)} on paragraph.id = tally.paragraph_id
+    join (
+      select group_id, count(*) as size, bool_or(is_pinned) as is_pinned
+      from {access.memberships(turn.consultation)}
+      where group_id = any({near}) and response_id is distinct from {own_response}
+      group by group_id) members on members.group_id = tally.group_id
+    where senders > 1 or size = 1
+    group by tally.group_id, size, is_pinned order by tally.group_id
+    """)
+
+  extent = extent_of(letter)
+  overlaps.map(overlap => Candidate {
+    group: overlap.group_id,
+    is_loose: overlap.is_loose,
+    comparison: Comparison {
+      letter: extent,
+      other: Extent { paragraphs: overlap.paragraphs, weight: overlap.weight },
+      common: Extent { paragraphs: overlap.common_paragraphs, weight: overlap.common_weight },
+    },
+  })
+}

@@ -9,6 +9,7 @@ import server/members
 import server/row_ids
 import server/tables
 import server/verbs
+import ./publication { Publication }
 
 // ## Callers
 
@@ -93,6 +94,34 @@ pub data Sending is Row { response_id: Int, group_id: Int, position: Int, paragr
 pub fn sendings(consultation: Int) -> sql.Rows<Sending> {
   """
     select response_id, group_id, position, paragraph_id
+    from {Parts.rows()} join {Responses.rows()} on response.id = part.response_id
+    where consultation_id = {consultation}
+    """
+}
+
+// A response as staff see it. Not even they have the name of someone who didn't choose to be named.
+pub data Received is Row {
+  id: Int,
+  group_id: Int,
+  name: Text?,
+  publication: Publication,
+  submitted_at: Moment,
+}
+
+pub fn received(_: Analyst, consultation: Int) -> sql.Rows<Received> {
+  """
+    select id, group_id, case when publication = 'named' then name end as name, publication,
+      submitted_at
+    from {Responses.rows()} where consultation_id = {consultation}
+    """
+}
+
+// One sender's copy of a paragraph, exactly as they sent it.
+pub data Wording is Row { sending: Sending, text: Text }
+
+pub fn wordings(_: Analyst, consultation: Int) -> sql.Rows<Wording> {
+  """
+    select response_id, group_id, position, paragraph_id, text
     from {Parts.rows()} join {Responses.rows()} on response.id = part.response_id
     where consultation_id = {consultation}
     """

@@ -1,5 +1,6 @@
 // Every response is in one group, and a group of several is a campaign. A group stores no text. Its
 // shared text is worked out from its responses, so it can't be stale or outlast its senders.
+import error
 import sql { Row }
 import server/db { Tx }
 import server/row
@@ -9,13 +10,22 @@ import ./grouping { Candidate, Comparison, Extent }
 // A paragraph, and how many of a group's responses have it.
 pub data Tally is Row { group_id: Int, paragraph_id: Int, senders: Int, mean_position: F64 }
 
-fn tallies(consultation: Int, groups: [Int]) -> sql.Rows<Tally> {
+pub fn tallies(consultation: Int, groups: [Int]) -> sql.Rows<Tally> {
   """
     select group_id, paragraph_id, count(distinct response_id) as senders,
       avg(position)::float8 as mean_position
     from {access.sendings(consultation)} where group_id = any({groups})
     group by group_id, paragraph_id
     """
+}
+
+// Fails with 404 unless the consultation has this group.
+pub fn check_exists(edit tx: Tx, consultation: Int, group: Int) {
+  _ = error.found(
+    tx.one<Int>(
+      "select response_id from {access.memberships(consultation)} where group_id = {group} limit 1"
+    )
+  )
 }
 
 // `left` has the groups that a submission may have emptied.

@@ -178,6 +178,14 @@ pub fn merge_groups(turn: Turn, from: [Int], into: Int) -> sql.Statement {
     """
 }
 
+// Puts responses in a group by a supervisor's choice. This can't change what anyone sent either.
+pub fn pin_responses(_: Supervisor, turn: Turn, responses: [Int], group: Int) -> sql.Statement {
+  """
+    update {Responses.rows()} set group_id = {group}, is_pinned = true
+    where consultation_id = {turn.consultation} and id = any({responses})
+    """
+}
+
 pub fn editable_consultations(_: Supervisor) -> sql.Writable<Consultations, sql.Everyone> {
   Consultations.rows()
 }

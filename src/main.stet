@@ -15,6 +15,7 @@ import ./access { Role }
 import ./accounts
 import ./consultations
 import ./database
+import ./regrouping
 import ./reading
 import ./withdrawals
 import ./submissions
@@ -25,6 +26,7 @@ fn add_routes(edit router: http.Router<Text>) {
   submissions.add_routes(edit router)
   withdrawals.add_routes(edit router)
   reading.add_routes(edit router)
+  regrouping.add_routes(edit router)
   router.health("/healthz", () => true)
 }
 

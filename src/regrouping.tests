@@ -1,0 +1,93 @@
+import tasks
+import server/scenarios { Reply, TestClient }
+import ./scene {
+  add_staff, grouped, letter_of, own_response, respondent, submission, with_consultation,
+}
+
+with scenarios
+
+fn ask(client: TestClient, action: Str, body: Str) -> Reply {
+  client.post("/consultations/1/groups/{action}", body)
+}
+
+test "joining and dividing change what's shared, and no response" {
+  with_consultation(() => {
+    sue = add_staff("sue", "supervisor")
+    letters = [letter_of("a x own1"), letter_of("b x own2 own3 own4"), letter_of("a x")]
+    for i, text in letters { _ = respondent("person{i}", text) }
+    expect grouped() == "1 2 3"
+
+    expect ask(sue, "1/divide", `{"move":{"responses":[1]}}`).status() == 201
+    expect grouped() == "1 | 2 3"
+    expect sue.get("/consultations/1/responses/1").int_at("additions.size") == 3
+    expect sue.get("/consultations/1/groups/1/text").int_at("items.size") == 1
+
+    expect ask(sue, "1/join", `{"groups":[3,3]}`).body == `{"id":1,"responses":3}`
+    expect sue.get("/consultations/1/groups/3/text").status() == 404
+    expect sue.get("/consultations/1/groups/1/text").int_at("items.size") == 2
+    for i, text in letters {
+      expect sue.get("/consultations/1/responses/{i + 1}").text_at("text") == text
+    }
+  })
+}
+
+test "later letters follow a division by paragraph, and don't undo it" {
+  with_consultation(() => {
+    sue = add_staff("sue", "supervisor")
+    for i, words in ["a b", "a b c", "a b c"] { _ = respondent("early{i}", letter_of(words)) }
+    expect ask(sue, "1/divide", `{"move":{"paragraph":5}}`).int_at("responses") == 2
+    for i, words in ["a b c own", "a b"] { _ = respondent("late{i}", letter_of(words)) }
+    expect grouped() == "1 5 | 2 3 4"
+  })
+}
+
+test "a supervisor's choice outlasts an edit, but not a different letter" {
+  with_consultation(() => {
+    sue = add_staff("sue", "supervisor")
+    (_, bo) = (respondent("ann", letter_of("a")), respondent("bo", letter_of("b")))
+    expect ask(sue, "1/join", `{"groups":[2]}`).status() == 200
+    expect bo.put(own_response, submission("Bo", letter_of("b own"))).status() == 200
+    expect grouped() == "1 2"
+    expect bo.put(own_response, submission("Bo", letter_of("c"))).status() == 200
+    expect grouped() == "1 | 2"
+  })
+}
+
+test "a refused regrouping changes nothing" {
+  with_consultation(() => {
+    (sue, al) = (add_staff("sue", "supervisor"), add_staff("al", "analyst"))
+    for i, words in ["a", "a", "b"] { _ = respondent("person{i}", letter_of(words)) }
+    expect sue.post("/consultations", `{"title":"Buses"}`).status() == 201
+    expect sue.put("/consultations/2/response", submission("Sue", letter_of("a"))).status() == 201
+
+    expect ask(al, "1/join", `{"groups":[2]}`).status() == 403
+    expect ask(al, "1/divide", `{"move":{"responses":[1]}}`).status() == 403
+    expect ask(sue, "1/join", `{"groups":[]}`).status() == 400
+    expect ask(sue, "1/join", `{"groups":[1,2]}`).status() == 400
+
+    // 3 is in the other consultation.
+    expect ask(sue, "1/join", `{"groups":[2,3]}`).status() == 404
+    for move in [
+      `{"responses":[]}`,
+      `{"responses":[1,2]}`,
+      `{"responses":[1,3]}`,
+      `{"paragraph":1}`,
+    ] {
+      expect ask(sue, "1/divide", `{"move":` + move + "}").status() == 409
+    }
+
+    expect grouped() == "1 2 | 3"
+  })
+}
+
+test "when two groups are joined into each other at once, one join wins" {
+  with_consultation(() => {
+    sue = add_staff("sue", "supervisor")
+    for words in ["a", "b"] { _ = respondent("person-{words}", letter_of(words)) }
+    statuses = simulate(only: [], () => tasks.map_index(2, i => {
+      ask(sue, "{1 + i}/join", "\{\"groups\":[{2 - i}]}").status()
+    }))
+
+    expect statuses.sorted() == [200, 404] and grouped() == "1 2"
+  })
+}

@@ -66,9 +66,28 @@ Paragraphs is tables.Shared { name = "paragraph" }
 pub type Groups {}
 Groups is tables.Shared { name = "letter_group" }
 
+pub type Topics {}
+Topics is tables.Shared { name = "topic" }
+
+pub Topics is row_ids.Table {
+  Key = Int
+  fn column() -> row_ids.Column { Topics.whole().ids_in("id") }
+}
+
+pub type Tags {}
+Tags is tables.Shared { name = "tag" }
+
 // ## Reading
 
 pub fn consultations() -> sql.Rows<Consultations> { Consultations.rows().read_only() }
+
+pub fn topics(consultation: Int) -> sql.Rows<Topics> {
+  Topics.rows().where("consultation_id = {consultation}").read_only()
+}
+
+pub fn tags(consultation: Int) -> sql.Rows<Tags> {
+  Tags.rows().where("consultation_id = {consultation}").read_only()
+}
 
 pub fn own_responses(me: SignedIn<Text>) -> sql.Rows<Responses> {
   Responses.rows().where("member_id = {me.id}").read_only()
@@ -184,6 +203,14 @@ pub fn pin_responses(_: Supervisor, turn: Turn, responses: [Int], group: Int) ->
     update {Responses.rows()} set group_id = {group}, is_pinned = true
     where consultation_id = {turn.consultation} and id = any({responses})
     """
+}
+
+pub fn editable_topics(_: Analyst, turn: Turn) -> sql.Writable<Topics, sql.Everyone> {
+  Topics.rows().restrict_to("consultation_id = {turn.consultation}")
+}
+
+pub fn editable_tags(_: Analyst, turn: Turn) -> sql.Writable<Tags, sql.Everyone> {
+  Tags.rows().restrict_to("consultation_id = {turn.consultation}")
 }
 
 pub fn editable_consultations(_: Supervisor) -> sql.Writable<Consultations, sql.Everyone> {

@@ -53,7 +53,8 @@ pub Migrations is db.Schema {
           consultation_id bigint not null references consultation,
           fingerprint bytea not null,
           weight integer not null,
-          unique (consultation_id, fingerprint));
+          unique (consultation_id, fingerprint),
+          unique (consultation_id, id));
         create table part (
           response_id bigint not null references response on delete cascade,
           position integer not null,
@@ -81,6 +82,28 @@ pub Migrations is db.Schema {
       "group_has_response",
       "letter_group",
       "exists (select 1 from response where group_id = letter_group.id)",
+    ),
+    db.step(
+      "create_topic",
+      """
+        create table topic (
+          id bigserial primary key,
+          consultation_id bigint not null references consultation,
+          name text not null,
+          name_key text not null,
+          unique (consultation_id, name_key),
+          unique (consultation_id, id));
+        create table tag (
+          consultation_id bigint not null,
+          topic_id bigint not null,
+          paragraph_id bigint not null,
+          primary key (topic_id, paragraph_id),
+          foreign key (consultation_id, topic_id)
+            references topic (consultation_id, id) on delete cascade,
+          foreign key (consultation_id, paragraph_id)
+            references paragraph (consultation_id, id) on delete cascade);
+        create index tag_by_paragraph on tag (paragraph_id)
+        """,
     ),
   ]
 }

@@ -15,6 +15,7 @@ import ./access { Role }
 import ./accounts
 import ./consultations
 import ./database
+import ./tagging
 import ./regrouping
 import ./reading
 import ./withdrawals
@@ -27,6 +28,7 @@ fn add_routes(edit router: http.Router<Text>) {
   withdrawals.add_routes(edit router)
   reading.add_routes(edit router)
   regrouping.add_routes(edit router)
+  tagging.add_routes(edit router)
   router.health("/healthz", () => true)
 }
 

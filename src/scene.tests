@@ -82,3 +82,11 @@ pub fn grouped() -> Text {
     """)
   groups.map(cells => cells[0] else panic("a group has a response")).join(" | ")
 }
+
+pub fn add_topic(analyst: TestClient, name: Str) -> Reply {
+  analyst.post("/consultations/1/topics", json.object().put("name", name).finish())
+}
+
+pub fn tag_path(topic: Int, paragraph: Int) -> Text {
+  "/consultations/1/topics/{topic}/arguments/{paragraph}"
+}

@@ -1,0 +1,88 @@
+// Analysts name topics, and tag paragraphs with them. A tag is on the paragraph and not on anyone's
+// copy, so it covers everyone who sends that, in any group.
+import error
+import json { Json }
+import sql { Row }
+import unicode
+import server/db { Page, Tx }
+import server/http { Created }
+import server/owned
+import server/row_ids { Id }
+import server/verbs { Verbs }
+import ./access { Analyst, Topics }
+import ./consultations
+import ./letter
+
+pub fn add_routes(edit router: http.Router<Text>) {
+  router.query("GET /consultations/:consultation/paragraphs", list_paragraphs)
+  router.change("POST /consultations/:consultation/topics", add_topic)
+  router.change("DELETE /consultations/:consultation/topics/:topic", remove_topic)
+  router.change("PUT /consultations/:consultation/topics/:topic/arguments/:paragraph", tag)
+  router.change("DELETE /consultations/:consultation/topics/:topic/arguments/:paragraph", untag)
+}
+
+data Paragraph is Json, Row { id: Int, text: Text, senders: Int, topics: List<Int> }
+data Filter is http.Query { untagged: Bool = false }
+
+// The most widely sent come first, since tagging those covers the most people.
+fn list_paragraphs(
+  analyst: Analyst,
+  edit tx: Tx,
+  consultation: Int,
+  filter: Filter,
+  paging: owned.Wanted<50>,
+) -> Page<Paragraph> {
+  consultations.check_exists(edit tx, consultation)
+  tags = access.tags(consultation)
+  rows: sql.Rows<Paragraph> = """
+    select id, senders,
+      array(select topic_id from {tags} where paragraph_id = sent.id order by topic_id) as topics,
+      (select text from {access.wordings(analyst, consultation)} where paragraph_id = sent.id
+        order by response_id, position limit 1) as text
+    from (
+      select paragraph_id as id, count(distinct response_id) as senders
+      from {access.sendings(consultation)} group by paragraph_id) sent
+    where not ({filter.untagged} and exists (select 1 from {tags} where paragraph_id = sent.id))
+    """
+  var page = tx.page<Paragraph>(rows, "senders desc, id desc", paging.page())
+  for edit item in page.items { item.text = copy unicode.trim(item.text) }
+  page
+}
+
+type TopicName = Text
+  where not letter.is_blank(it) and it.char_count() <= 200, "must be 1 to 200 characters"
+
+data NewTopic is Json { name: TopicName }
+data Topic is Json, Row { id: Id<Topics>, name: Text }
+
+fn add_topic(analyst: Analyst, edit tx: Tx, consultation: Int, new: NewTopic) -> Created<Topic> {
+  topics = access.editable_topics(analyst, access.take_turn(edit tx, consultation))
+  added = tx.execute_one<Topic>("""
+    insert into {topics} (consultation_id, name, name_key)
+    values ({consultation}, {new.name}, {letter.normalized(new.name)})
+    on conflict (consultation_id, name_key) do nothing returning *
+    """)
+  Created(added else fail error.conflict("there's already a topic of that name", code: "taken"))
+}
+
+fn remove_topic(analyst: Analyst, edit tx: Tx, consultation: Int, topic: Int) {
+  topics = access.editable_topics(analyst, access.take_turn(edit tx, consultation))
+  tx.must_change("delete from {topics} where id = {topic}")
+}
+
+fn tag(analyst: Analyst, edit tx: Tx, consultation: Int, topic: Int, paragraph: Int) {
+  turn = access.take_turn(edit tx, consultation)
+  _ = error.found(tx.find<Topic>(access.topics(consultation), topic))
+  _ = error.found(
+    tx.one<Int>("select id from {access.editable_paragraphs(turn)} where id = {paragraph}")
+  )
+  tx.execute("""
+    insert into {access.editable_tags(analyst, turn)} (consultation_id, topic_id, paragraph_id)
+    values ({consultation}, {topic}, {paragraph}) on conflict do nothing
+    """)
+}
+
+fn untag(analyst: Analyst, edit tx: Tx, consultation: Int, topic: Int, paragraph: Int) {
+  tags = access.editable_tags(analyst, access.take_turn(edit tx, consultation))
+  tx.must_change("delete from {tags} where topic_id = {topic} and paragraph_id = {paragraph}")
+}

@@ -4,7 +4,7 @@ import error
 import json { Json }
 import sql { Row }
 import server/db { Tx }
-import server/http { SignedIn, Staff }
+import server/http { IfSignedIn, SignedIn, Staff }
 import server/members
 import server/row_ids
 import server/tables
@@ -24,6 +24,7 @@ pub table Role | rank: Int {
 
 pub Role is Json
 
+pub type Reader = IfSignedIn<Text>
 pub type Analyst = Staff<Text>
 pub type Supervisor = verbs.HasRole<Text, 2>
 
@@ -143,6 +144,26 @@ pub fn wordings(_: Analyst, consultation: Int) -> sql.Rows<Wording> {
     select response_id, group_id, position, paragraph_id, text
     from {Parts.rows()} join {Responses.rows()} on response.id = part.response_id
     where consultation_id = {consultation}
+    """
+}
+
+// The copies that a topic's view may quote. Staff may read them all.
+pub fn quotable_wordings(reader: Reader, consultation: Int) -> sql.Rows<Wording> {
+  reads_all = reader.caller is some(caller) and is_staff(caller.role)
+  """
+    select response_id, group_id, position, paragraph_id, text
+    from {Parts.rows()} join {Responses.rows()} on response.id = part.response_id
+    where consultation_id = {consultation} and (is_public or {reads_all})
+    """
+}
+
+pub data Supporter is Row { response_id: Int, name: Text }
+
+// Those who sent the paragraph and chose to be named.
+pub fn named_supporters(paragraph: Int) -> sql.Rows<Supporter> {
+  """
+    select id as response_id, name from {Responses.rows()} where publication = 'named'
+      and id in (select response_id from {Parts.rows()} where paragraph_id = {paragraph})
     """
 }
 

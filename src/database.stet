@@ -60,6 +60,7 @@ pub Migrations is db.Schema {
           position integer not null,
           paragraph_id bigint not null references paragraph,
           text text not null,
+          is_public boolean not null,
           primary key (response_id, position));
         create index part_by_paragraph on part (paragraph_id, response_id)
         """,

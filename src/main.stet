@@ -15,6 +15,7 @@ import ./access { Role }
 import ./accounts
 import ./consultations
 import ./database
+import ./topics
 import ./tagging
 import ./regrouping
 import ./reading
@@ -29,6 +30,7 @@ fn add_routes(edit router: http.Router<Text>) {
   reading.add_routes(edit router)
   regrouping.add_routes(edit router)
   tagging.add_routes(edit router)
+  topics.add_routes(edit router)
   router.health("/healthz", () => true)
 }
 

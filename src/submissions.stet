@@ -58,7 +58,7 @@ type Letter = Text
 data Submission is Json { name: Name, publication: Publication, text: Letter }
 
 // A part of a letter that hasn't been saved yet.
-data Draft { text: Text, fingerprint: [u8; 32], weight: Size }
+data Draft { text: Text, fingerprint: [u8; 32], weight: Size, is_public: Bool }
 
 fn drafts_of(sent: Submission) -> List<Draft> {
   parts = letter.cut(sent.text)
@@ -68,11 +68,22 @@ fn drafts_of(sent: Submission) -> List<Draft> {
 
   parts.map(text => {
     normalized = letter.normalized(text)
-    Draft { text, fingerprint: sha256.sha256(normalized), weight: grouping.weight_of(normalized) }
+    Draft {
+      text,
+      fingerprint: sha256.sha256(normalized),
+      weight: grouping.weight_of(normalized),
+      is_public: publication.is_public(sent.publication, sent.name, text),
+    }
   })
 }
 
-data NewPart is Row { response_id: Int, position: Int, paragraph_id: Int, text: Text }
+data NewPart is Row {
+  response_id: Int,
+  position: Int,
+  paragraph_id: Int,
+  text: Text,
+  is_public: Bool,
+}
 
 fn submit(me: SignedIn<Text>, edit tx: Tx, consultation: Int, sent: Submission) -> http.Response {
   drafts = drafts_of(sent)
@@ -101,6 +112,7 @@ fn submit(me: SignedIn<Text>, edit tx: Tx, consultation: Int, sent: Submission) 
     position,
     paragraph_id: paragraphs[position],
     text: drafts[position].text,
+    is_public: drafts[position].is_public,
   }))
 
   // This comes after the new parts, so that a paragraph that's in both letters stays the same one.

@@ -1,0 +1,16 @@
+test "an anonymous sender's paragraph is kept back if it has their name" {
+  for (name, part) in [
+    ("Ann Smith", "Keep it open.\nYours,\n—ANN\r\nSMITH."),
+    ("Ann Smith", "It's Ann Smith’s view."),
+    ("Ann Smith", "我是Ann Smith。"),
+    ("Ann O'Neil-Jones", "Ann O’Neil Jones"),
+    ("Zoë", "ZOE\u{308}"),
+    ("王伟", "我是王伟。"),
+  ] {
+    expect not is_public(:anonymous, name, part)
+  }
+}
+
+expect is_public(:anonymous, "Al", "I also object.")
+expect is_public(:anonymous, "Ann Smith", "Smith Street needs a bus.")
+expect is_public(:anonymous, "-", "Keep it open - please.")

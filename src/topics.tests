@@ -1,0 +1,86 @@
+import server/scenarios { TestClient, anonymous }
+import ./scene {
+  add_staff, add_topic, own_response, respondent, submission, tag_path, with_consultation,
+}
+
+with scenarios
+
+const view: Str = "/consultations/1/topics/1"
+
+// Makes topic 1, tags every paragraph with it, and returns the analyst.
+fn tag_everything() -> TestClient {
+  al = add_staff("al", "analyst")
+  expect add_topic(al, "Hours").status() == 201
+  paragraphs = al.get("/consultations/1/paragraphs")
+  for i in 0..paragraphs.int_at("items.size") {
+    expect al.put(tag_path(1, paragraphs.int_at("items.{i}.id")), "").status() == 204
+  }
+
+  al
+}
+
+test "a person counts once in a topic, however many paragraphs and submissions they have" {
+  with_consultation(() => {
+    ann = respondent("Ann", "Open late.\n\nOpen early.\n\nOpen late.")
+    _ = tag_everything()
+    _ = respondent("Bo", "OPEN LATE.")
+    for _ in 0..2 {
+      _ = ann.put(own_response, submission("Ann", "Open early.\n\nOpen late.\n\nOpen late."))
+    }
+
+    expect anonymous().get("/consultations/1/topics").int_at("items.0.respondents") == 2
+    topic = anonymous().get(view)
+    expect topic.int_at("respondents") == 2 and topic.int_at("arguments.items.size") == 2
+    expect topic.text_at("arguments.items.0.text") == "Open late."
+    expect topic.int_at("arguments.items.0.supporters") == 2
+    expect topic.json_at("arguments.items.0.named.items") == `["Ann","Bo"]`
+
+    expect ann.put(own_response, submission("Ann", "I've changed my mind.")).status() == 200
+    expect anonymous().get(view).int_at("respondents") == 1
+  })
+}
+
+test "anonymous and confidential supporters are counted, and never named" {
+  with_consultation(() => {
+    _ = respondent("conrad", "OPEN LATE.", "confidential")
+    _ = respondent("anouk", "Open late.", "anonymous")
+    nadia = respondent("nadia", "open late.")
+    al = tag_everything()
+    for reader in [anonymous(), nadia, al] {
+      expect reader.get(view).int_at("arguments.items.0.supporters") == 3
+      expect reader.get(view).json_at("arguments.items.0.named.items") == `["nadia"]`
+      expect reader.get("{view}/arguments/1/supporters").json_at("items") == `["nadia"]`
+    }
+
+    // The confidential sender's spelling isn't quoted.
+    expect anonymous().get(view).text_at("arguments.items.0.text") == "Open late."
+
+    expect nadia.put(own_response, submission("nadia", "open late.", "anonymous")).status() == 200
+    expect not anonymous().get(view).contains("nadia")
+  })
+}
+
+test "the public isn't shown confidential words, or an anonymous sender's signature" {
+  with_consultation(() => {
+    _ = respondent("conrad", "I sleep there.", "confidential")
+    anouk = respondent("anouk", "Open late.\n\nOpen early.\nYours, Anouk", "anonymous")
+    al = tag_everything()
+    expect al.get(view).int_at("arguments.items.size") == 3
+    for reader in [anonymous(), anouk] {
+      topic = reader.get(view)
+      expect topic.int_at("respondents") == 2 and topic.int_at("arguments.items.size") == 1
+      expect topic.text_at("arguments.items.0.text") == "Open late."
+      expect reader.get("{view}/arguments/1/supporters").status() == 404
+    }
+  })
+}
+
+test "a long list of supporters goes on in another page" {
+  with_consultation(() => {
+    for i in 0..21 { _ = respondent("person{i}", "Open late.") }
+    _ = tag_everything()
+    next = anonymous().get(view).text_at("arguments.items.0.named.next")
+    rest = anonymous().get("{view}/arguments/1/supporters?after={next}")
+    expect rest.json_at("items") == `["person20"]`
+  })
+}

@@ -83,3 +83,18 @@ test "a paragraph is kept for someone who sends it as its last sender withdraws"
     expect statuses == (204, 201) and bo.get(own_response).text_at("text") == "Keep it open."
   })
 }
+
+test "a submission that races the end of its account is either kept with it, or refused" {
+  with_two_consultations(() => {
+    ann = respondent("ann", "Libraries.")
+    (withdrawn, sent) = simulate(only: [], () => {
+      tasks.all(
+        () => ann.delete(own_response).status(),
+        () => ann.put(other_response, submission("Ann", "Trams.")).status(),
+      )
+    })
+
+    expect withdrawn == 204 and (sent == 201 or sent == 401)
+    expect is_stored("ann@example.com") == (sent == 201) and is_stored("Trams.") == (sent == 201)
+  })
+}

@@ -24,11 +24,9 @@ pub fn is_public(publication: Publication, name: Str, part: Str) -> Bool {
 // script that has no spaces.
 fn mentions(part: Str, name: Str) -> Bool {
   (text, wanted) = (letter.normalized(part), letter.normalized(name))
-  if wanted.is_ascii() {
-    ascii_words(text).contains(ascii_words(wanted))
-  } else {
-    text.contains(wanted)
-  }
+  if not wanted.is_ascii() { return text.contains(wanted) }
+  words = ascii_words(wanted)
+  not words.is_blank() and ascii_words(text).contains(words)
 }
 
 // Returns the words with a space on each side of each.

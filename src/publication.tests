@@ -14,3 +14,4 @@ test "an anonymous sender's paragraph is kept back if it has their name" {
 expect is_public(:anonymous, "Al", "I also object.")
 expect is_public(:anonymous, "Ann Smith", "Smith Street needs a bus.")
 expect is_public(:anonymous, "-", "Keep it open - please.")
+expect is_public(:anonymous, "-", "Не закрывайте её.")

@@ -4,7 +4,11 @@
 - **Who is "a person"?** An account, named by an email address. The spec calls for no mail, so
   addresses aren't confirmed and a forgotten password can't be reset. Someone with two addresses
   counts twice, and a refused sign-up shows that an address has an account.
-- **Anonymous to whom?** To everyone, including analysts and supervisors.
+- **Anonymous to whom?** To everyone, including analysts and supervisors. But staff read each letter
+  as it was sent, with any signature. The public isn't shown an anonymous sender's paragraph that has
+  their whole name as they gave it. Other details could identify them, and only the analyst who tags
+  the paragraph can notice those.
+- **When is an argument published?** As soon as it's tagged. There's no separate approval.
 - **Does a consultation close?** The spec gives no deadline, so none does.
 
 ## Rules that must always hold
@@ -16,3 +20,24 @@
 5. Nobody else's withdrawal or replacement changes my response, or the tags on my paragraphs.
 6. A paragraph that's tagged once is tagged for everyone who sent it, or sends it later.
 7. Only I can replace or withdraw my response, only staff can tag, and only a supervisor can regroup.
+
+## Other rules
+- Blank lines separate paragraphs. Two are the same if they differ only in wrapping, spacing, case,
+  the style of quotation marks, invisible characters or how an accent was typed.
+- An argument is one tagged paragraph. A reworded paragraph is another argument.
+- Two texts are alike if the long paragraphs that they share make up half of the shorter one's long
+  paragraphs, by size, or if they have just the same paragraphs. A long one has 40 bytes or more.
+- A letter is compared with each group's shared text, or with its only response. Of the groups that
+  are alike, it joins the one that it shares most with, then the one with the fewest paragraphs, then
+  the oldest. Lone responses that are like it join too, unless a supervisor placed them. If no group
+  is alike, it starts its own.
+- A group's shared text is the paragraphs that two or more of its responses have. A response's other
+  paragraphs are its additions.
+- A replacement stays in its group if it has the same paragraphs, or if a supervisor placed the old
+  letter and the two are alike. Otherwise it's grouped afresh. The old letter isn't kept.
+- A division has to leave a response on each side.
+- A shared paragraph is shown in the wording of the earliest respondent whose copy the reader may see.
+- A paragraph's tags go when nobody sends it any more, and don't return if it's sent again.
+- Withdrawing a last response also deletes the account, unless it's staff's. Withdrawal deletes rows,
+  so it doesn't reach the database's backups or the random account ids in the server's log.
+- An admin can't be demoted or delete their account.

@@ -6,14 +6,30 @@ import unicode
 pub fn cut(letter: Str) -> List<Text> {
   claim rebuild(result) == letter
 
-  var parts = List<Text>(), part = "", rest = letter
-  var has_words = false, is_finished = false
-  while not rest.is_empty() {
-    invariant parts.join("") + part + rest == letter
+  // It's cut at each break, and nowhere else.
+  spec all_lines = lines_of(letter)
+  claim result.size == 1 + breaks_in(all_lines, all_lines.size)
+  claim every at in 0..all_lines.size {
+    if is_break(all_lines, at) {
+      result[..breaks_in(all_lines, at) + 1].join("") == all_lines[..at].join("")
+    }
+  }
 
-    end = if rest.find('\n') is some(at) { at + 1 } else { rest.size }
-    line = rest[..end]
-    rest = rest[end..]
+  lines = lines_of(letter)
+  var parts = List<Text>(), part = ""
+  var has_words = false, is_finished = false
+  for done, line in lines {
+    invariant parts.join("") + part == lines[..done].join("")
+    invariant has_words == any earlier in 0..done { not is_blank(lines[earlier]) }
+    invariant is_finished == (has_words and is_blank(lines[done - 1]))
+    invariant parts.size == breaks_in(lines, done)
+    invariant every at in 0..done {
+      if is_break(lines, at) {
+        breaks_in(lines, at) < parts.size
+          and parts[..breaks_in(lines, at) + 1].join("") == lines[..at].join("")
+      }
+    }
+
     if is_blank(line) {
       is_finished = has_words
     } else {
@@ -29,9 +45,51 @@ pub fn cut(letter: Str) -> List<Text> {
   parts
 }
 
+// Whether a paragraph, other than the first, begins with this line.
+spec fn is_break(lines: [Str], at: Int) -> Bool {
+  0 < at < lines.size
+    and is_blank(lines[at - 1])
+    and not is_blank(lines[at])
+    and any earlier in 0..at { not is_blank(lines[earlier]) }
+}
+
+spec fn breaks_in(lines: [Str], count: Int) -> Int {
+  range_list(0, count).count(at => is_break(lines, at))
+}
+
+// Each line keeps its ending.
+fn lines_of(text: Str) -> List<Str> {
+  claim result.join("") == text
+  claim every at, line in result {
+    line.size > 0
+      and not line.bytes[..line.size - 1].has('\n')
+      and (line[line.size - 1] == '\n' or at == result.size - 1)
+  }
+
+  var lines = List<Str>(), rest = text
+  while not rest.is_empty() {
+    invariant lines.join("") + rest == text
+    invariant every at, line in lines {
+      line.size > 0
+        and not line.bytes[..line.size - 1].has('\n')
+        and (line[line.size - 1] == '\n' or (at == lines.size - 1 and rest.is_empty()))
+    }
+
+    end = if rest.find('\n') is some(at) { at + 1 } else { rest.size }
+    lines.push(rest[..end])
+    rest = rest[end..]
+  }
+
+  lines
+}
+
 pub fn rebuild(parts: [Text]) -> Text { parts.join("") }
 
-pub fn is_blank(text: Str) -> Bool { unicode.trim(text).is_empty() }
+pub fn is_blank(text: Str) -> Bool {
+  claim result == every c in text.chars { c.is_space() }
+
+  text.chars.all(c => c.is_space())
+}
 
 // Two parts are the same paragraph if this is equal. It leaves out what mail programs and word
 // processors change as a text is pasted: wrapping, spacing, case, the style of quotation marks and

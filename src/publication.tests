@@ -15,3 +15,14 @@ expect is_public(:anonymous, "Al", "I also object.")
 expect is_public(:anonymous, "Ann Smith", "Smith Street needs a bus.")
 expect is_public(:anonymous, "-", "Keep it open - please.")
 expect is_public(:anonymous, "-", "Не закрывайте её.")
+
+// The claims begin from normalized text, so this checks that normalizing doesn't hide a name.
+test "a signature is found in text as it was typed" (
+  before: Text,
+  rest_of_name: Text,
+  after: Text,
+) {
+  name = each("Ann {rest_of_name}", "{rest_of_name} Ann")
+  signature = each(copy name, name.upper_ascii(), name.replace(" ", "\r\n\t"))
+  expect not is_public(:anonymous, name, "{before}\n{signature}{each(" ", ".", ",")}{after}")
+}

@@ -1,0 +1,61 @@
+// Why comparing words finds every signature.
+part of publication
+
+proof fn signatures_are_found(text: [u8], name: [u8]) {
+  claim every at: Int {
+    if is_signed_at(text, name, at) { has_name(text, name) }
+  }
+
+  prove every at: Int {
+    if is_signed_at(text, name, at) { has_name(text, name) }
+  } by {
+    if is_signed_at(text, name, at) { found_at(text, name, at) }
+  }
+}
+
+proof fn found_at(text: [u8], name: [u8], at: Int) {
+  require is_signed_at(text, name, at)
+  claim has_name(text, name)
+
+  end = at + name.size
+  if any byte in name { byte >= 128 } {
+    prove appears_at(text, name, at)
+  } else {
+    word_is_kept(name)
+    spaced_after_gap(text[..at], name)
+    prove text[..at] + name == text[..end]
+    words_stay(text, end)
+    front = spaced(text[..at])
+    prove ended(spaced(text[..end])) == front[..front.size - 1] + ended(spaced(name))
+    prove appears_at(ended(spaced(text)), ended(spaced(name)), front.size - 1)
+  }
+}
+
+proof fn word_is_kept(text: [u8]) {
+  claim if any byte in text { is_in_word(byte) } { spaced(text).size > 1 }
+
+  if text.size > 0 { word_is_kept(text[..text.size - 1]) }
+}
+
+// What follows a gap is spaced as if it stood alone.
+proof fn spaced_after_gap(front: [u8], rest: [u8]) {
+  require front.size == 0 or not is_in_word(front[front.size - 1])
+  claim spaced(front + rest) == spaced(front)[..spaced(front).size - 1] + spaced(rest)
+
+  if rest.size > 0 {
+    spaced_after_gap(front, rest[..rest.size - 1])
+    prove (front + rest)[..front.size + rest.size - 1] == front + rest[..rest.size - 1]
+  }
+}
+
+// The words before a gap stay as they are, whatever follows it.
+proof fn words_stay(text: [u8], end: Int) {
+  require 0 <= end <= text.size, end == text.size or not is_in_word(text[end])
+  claim ended(spaced(text[..end])).is_prefix_of(ended(spaced(text)))
+  claim if end < text.size { ended(spaced(text[..end])).is_prefix_of(spaced(text)) }
+
+  if end + 1 < text.size {
+    words_stay(text[..text.size - 1], end)
+    prove text[..text.size - 1][..end] == text[..end]
+  }
+}

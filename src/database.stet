@@ -106,5 +106,31 @@ pub Migrations is db.Schema {
         create index tag_by_paragraph on tag (paragraph_id)
         """,
     ),
+
+    // The public views go by a part's mark alone.
+    db_rules.always(
+      "marks_follow_publication",
+      "response",
+      """
+        publication = 'anonymous' or not exists (
+          select 1 from part
+          where response_id = response.id and is_public <> (response.publication = 'named'))
+        """,
+    ),
+
+    // SQL can't repeat `publication.is_public`, so this only looks for a name that's spelled just
+    // as it was given, between spaces or line breaks. That catches marks which were left as they
+    // were when a sender became anonymous.
+    db_rules.always(
+      "signature_is_not_public",
+      "response",
+      """
+        publication <> 'anonymous' or name collate "C" !~ '[A-Za-z]' or not exists (
+          select 1 from part
+          where response_id = response.id and is_public and strpos(
+            ' ' || translate(text, chr(10) || chr(13), '  ') || ' ',
+            ' ' || response.name || ' ') > 0)
+        """,
+    ),
   ]
 }

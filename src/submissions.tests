@@ -1,7 +1,5 @@
 import tasks
-import server/db { Db }
 import server/scenarios { anonymous, kill, start }
-import server/test_db
 import ./scene { count_of, own_response, respondent, signed_up, submission, with_consultation }
 
 with scenarios
@@ -65,25 +63,5 @@ test "a refused submission leaves the earlier one" {
 
     expect ann.put("/consultations/2/response", submission("Ann", "Second.")).status() == 404
     expect ann.get(own_response).text_at("text") == "First."
-  })
-}
-
-fn is_refused(statement: sql.Statement) -> Bool {
-  with db.Pool = db.new_pool(), Db = test_db.of_scene() {
-    db.transaction(tx => tx.execute(statement)) catch _ { return true }
-  }
-
-  false
-}
-
-test "the database refuses to change a letter's words, or to keep a paragraph that nobody sent" {
-  with_consultation(() => {
-    _ = respondent("ann", "One.\n\nTwo.")
-    expect not is_refused(db.unchecked("update part set position = position + 10"))
-    expect is_refused(db.unchecked("update part set position = -position"))
-    expect is_refused(db.unchecked("update part set text = 'Three.' where text = 'Two.'"))
-    expect is_refused(
-      db.unchecked("insert into paragraph (consultation_id, fingerprint, weight) values (1, '', 0)")
-    )
   })
 }

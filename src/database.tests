@@ -1,0 +1,81 @@
+// No route should be able to break the database's rules, so these tests send it plain SQL.
+import sql
+import server/db { Db }
+import server/scenarios
+import server/test_db
+import ./scene { own_response, respondent, submission, with_consultation }
+
+with scenarios
+
+// Runs the statement, and returns why it was refused. It's none if it was committed.
+fn refusal_of(statement: Sql) -> Text? {
+  with db.Pool = db.new_pool(), Db = test_db.of_scene() {
+    db.transaction(tx => tx.execute(db.unchecked(statement))) catch e { return "{e.detail()}" }
+  }
+
+  none
+}
+
+fn breaks(rule: Str, statement: Sql) -> Bool {
+  refusal_of(statement) is some(reason) and reason.contains(rule)
+}
+
+test "the database refuses to change a letter's words, or to keep a paragraph that nobody sent" {
+  with_consultation(() => {
+    _ = respondent("ann", "One.\n\nTwo.")
+    expect refusal_of("update part set position = position + 10") is none
+    expect breaks("parts_rebuild_response", "update part set position = -position")
+    expect breaks("parts_rebuild_response", "update part set text = 'Three.' where text = 'Two.'")
+    expect breaks(
+      "paragraph_has_sender",
+      "insert into paragraph (consultation_id, fingerprint, weight) values (1, '', 0)",
+    )
+  })
+}
+
+test "the database refuses marks that disagree with the sender's choice" {
+  with_consultation(() => {
+    _ = respondent("Nadia", "Open late.\r\n\r\nYours,\r\nNadia\r\n")
+    _ = respondent("Conrad", "I sleep there.", "confidential")
+    _ = respondent("Anouk", "Open early.\n\nAnouk", "anonymous")
+
+    rule = "marks_follow_publication"
+    expect breaks(rule, "update part set is_public = false where response_id = 1 and position = 1")
+    expect breaks(rule, "update part set is_public = true where response_id = 2")
+    expect breaks(rule, "update response set publication = 'confidential' where id = 1")
+    expect breaks(rule, "update response set publication = 'confidential' where id = 3")
+    expect breaks(rule, "update response set publication = 'named' where id = 3")
+
+    signed = "signature_is_not_public"
+    expect breaks(signed, "update part set is_public = true where response_id = 3")
+    expect breaks(signed, "update response set publication = 'anonymous' where id = 1")
+    expect breaks(signed, "update response set name = 'Open' where id = 3")
+  })
+}
+
+type Piece = word | accented | space | line_break | comma | invisible | accent | percent
+
+table Piece.text(self) -> Str {
+  :word       => "Ann"
+  :accented   => "Zoë"
+  :space      => " "
+  :line_break => "\r\n"
+  :comma      => ","
+  :invisible  => "\u{200b}"
+  :accent     => "\u{301}"
+  :percent    => "%"
+}
+
+// If the database found a name that the server hadn't, it would refuse an honest letter.
+test "an anonymous letter is accepted, however odd the name" {
+  set_time_limit(2m)
+  with_consultation(() => {
+    ann = respondent("ann", "First.")
+    pairs = Piece.all.flat_map(one => Piece.all.map(other => "{one.text()}{other.text()}"))
+    names = pairs + pairs.map(pair => "{pair}Ann")
+    letter = names.join("\n\n")
+    for name in names.filter(name => not name.trim().is_empty()) {
+      expect ann.put(own_response, submission(name, letter, "anonymous")).status() == 200
+    }
+  })
+}

@@ -132,5 +132,16 @@ pub Migrations is db.Schema {
             ' ' || response.name || ' ') > 0)
         """,
     ),
+
+    // A withdrawal erases the sender's identity. This reads the library's table, where a
+    // respondent's role is 0.
+    db_rules.on_delete(
+      "account_goes_with_last_response",
+      "response",
+      """
+        exists (select 1 from response where member_id = old.member_id)
+        or not exists (select 1 from st_member where id = old.member_id and role = 0)
+        """,
+    ),
   ]
 }

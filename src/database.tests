@@ -7,29 +7,55 @@ import ./scene { own_response, respondent, submission, with_consultation }
 
 with scenarios
 
-// Runs the statement, and returns why it was refused. It's none if it was committed.
-fn refusal_of(statement: Sql) -> Text? {
+// Runs the statements in one transaction, and returns why it was refused, or none if it wasn't.
+fn refusal_of(statements: [Sql]) -> Text? {
   with db.Pool = db.new_pool(), Db = test_db.of_scene() {
-    db.transaction(tx => tx.execute(db.unchecked(statement))) catch e { return "{e.detail()}" }
+    db.transaction(tx => {
+      for statement in statements { tx.execute(db.unchecked(statement)) }
+    }) catch e {
+      return "{e.detail()}"
+    }
   }
 
   none
 }
 
-fn breaks(rule: Str, statement: Sql) -> Bool {
-  refusal_of(statement) is some(reason) and reason.contains(rule)
+fn break_together(rule: Str, statements: [Sql]) -> Bool {
+  refusal_of(statements) is some(reason) and reason.contains(rule)
 }
+
+fn breaks(rule: Str, statement: Sql) -> Bool { break_together(rule, [statement]) }
 
 test "the database refuses to change a letter's words, or to keep a paragraph that nobody sent" {
   with_consultation(() => {
     _ = respondent("ann", "One.\n\nTwo.")
-    expect refusal_of("update part set position = position + 10") is none
+    expect refusal_of(["update part set position = position + 10"]) is none
     expect breaks("parts_rebuild_response", "update part set position = -position")
     expect breaks("parts_rebuild_response", "update part set text = 'Three.' where text = 'Two.'")
     expect breaks(
       "paragraph_has_sender",
       "insert into paragraph (consultation_id, fingerprint, weight) values (1, '', 0)",
     )
+  })
+}
+
+test "the database refuses a withdrawal that leaves something out, or takes another's copy" {
+  with_consultation(() => {
+    _ = respondent("ann", "Shared.\n\nMine.")
+    _ = respondent("bo", "Shared.")
+    response: Sql = "delete from response where id = 1"
+    words: Sql = "delete from paragraph where id = 2"
+    group: Sql = "delete from letter_group where id = 1"
+    account: Sql = "delete from st_member where name = 'ann@example.com'"
+    expect break_together("account_goes_with_last_response", [response, words, group])
+    expect break_together("paragraph_has_sender", [response, group, account])
+    expect break_together("group_has_response", [response, words, account])
+    expect breaks("response_member_id_fkey", account)
+
+    whole = [response, words, group, account]
+    expect break_together("part_paragraph_id_fkey", [response, "delete from paragraph"])
+    expect break_together("parts_rebuild_response", whole + ["delete from part"])
+    expect refusal_of(whole) is none
   })
 }
 

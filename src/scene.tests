@@ -60,14 +60,17 @@ pub fn count_of(query: Sql) -> Int {
   cell.to_int() else panic("a count is a number")
 }
 
-// Whether any table, including the library's, has this text.
-pub fn is_stored(text: Str) -> Bool {
-  everything = test_db.rows("""
-    select query_to_xml(format('select * from %I', tablename), true, false, '')::text
-    from pg_tables where schemaname = 'public'
+// Every row of every table, including the library's.
+pub fn all_rows() -> List<Text> {
+  test_db.rows("""
+    select tablename || ' ' || stored::text from pg_tables, unnest(xpath(
+      '/table/row', query_to_xml(format('select * from %I', tablename), true, false, ''))) stored
+    where schemaname = 'public'
     """)
-  everything.any(cells => cells[0] is some(dump) and dump.contains(text))
+    .map(cells => cells[0] else panic("a row is never null"))
 }
+
+pub fn is_stored(text: Str) -> Bool { all_rows().any(row => row.contains(text)) }
 
 // A letter with a long paragraph for each word, so that each counts toward grouping.
 pub fn letter_of(words: Str) -> Text { words.words().map(word => paragraph_on(word)).join("\n\n") }

@@ -1,8 +1,8 @@
 import tasks
 import server/scenarios { anonymous, checkpoint }
 import ./scene {
-  add_staff, count_of, is_stored, logged_in, login_of, own_response, respondent, signed_up,
-  submission, with_consultation,
+  add_staff, add_topic, all_rows, letter_of, tag_path, give_role, count_of, is_stored, logged_in,
+  login_of, own_response, respondent, signed_up, submission, with_consultation,
 }
 
 with scenarios
@@ -32,6 +32,37 @@ test "a withdrawal erases the sender and their own words, and leaves another's c
     expect bo.get(own_response).text_at("text") == "Keep it open.\n"
     expect zelda.get(own_response).status() == 401
     expect anonymous().post("/login", login_of("zelda")).status() == 401
+  })
+}
+
+// st_rule_turns only has counters, by which writes take turns to check a rule.
+fn kept_rows() -> List<Text> {
+  all_rows().filter(row => not row.starts_with("st_rule_turns "))
+}
+
+// This also finds what a search for the sender's words can't, such as a hash or an id.
+test "a withdrawal leaves every table as it was before its sender signed up" {
+  with_two_consultations(() => {
+    (admin, publication) = (logged_in("admin"), each("named", "anonymous", "confidential"))
+    _ = respondent("bo", letter_of("a b"))
+    expect admin.put(tag_path(add_topic(admin, "Hours").int_at("id"), 1), "").status() == 204
+    before = kept_rows()
+
+    zelda = respondent("zelda", letter_of("first draft"), publication)
+    letter = submission("Zelda Quill", letter_of("a own b").upper_ascii(), publication)
+    expect zelda.put(own_response, letter).status() == 200
+    expect zelda.put(other_response, letter).status() == 201
+    _ = logged_in("zelda")
+    expect anonymous().post("/login", login_of("zelda").replace("long", "wrong")).status() == 401
+    id = zelda.get(own_response).int_at("id")
+    own = admin.get("/consultations/1/responses/{id}").int_at("additions.0.paragraph")
+    expect admin.put(tag_path(1, own), "").status() == 204
+
+    paths: List<Str> = each([own_response, other_response], ["/account"])
+    for path in paths { expect zelda.delete(path).status() == 204 }
+    after = kept_rows()
+    expect after.filter(row => not before.has(row)) == []
+    expect before.filter(row => not after.has(row)) == []
   })
 }
 
@@ -96,5 +127,27 @@ test "a submission that races the end of its account is either kept with it, or 
 
     expect withdrawn == 204 and (sent == 201 or sent == 401)
     expect is_stored("ann@example.com") == (sent == 201) and is_stored("Trams.") == (sent == 201)
+  })
+}
+
+test "a withdrawal that races the loss of a staff role is done whole, or can be sent again" {
+  with_consultation(() => {
+    (admin, account) = (logged_in("admin"), anonymous().post("/accounts", login_of("al")))
+    expect give_role(admin, account.text_at("id"), "analyst").status() == 204
+    al = logged_in("al")
+    expect al.put(own_response, submission("Al", "Libraries.")).status() == 201
+    (withdrawn, demoted) = simulate(only: [], () => {
+      tasks.all(
+        () => al.delete(own_response).status(),
+        () => give_role(admin, account.text_at("id"), "respondent").status(),
+      )
+    })
+
+    // The library refuses a write whose caller's role was lowered as it began.
+    expect demoted == 204 and (withdrawn == 204 or withdrawn == 403)
+    expect is_stored("Libraries.") == (withdrawn == 403)
+    if withdrawn == 403 {
+      expect al.delete(own_response).status() == 204 and not is_stored("al@example.com")
+    }
   })
 }

@@ -8,3 +8,6 @@ limits src/main.stet
   // One file says which rows a statement can reach. Plain SQL can reach any (stet doc POSTGRES).
   only src/access may use server/tables
   nobody may use db.unchecked
+
+  // Tagging and regrouping can't get at what anyone sent, since writing that takes a Sender.
+  only src/submissions, src/withdrawals may use src/access.lock_sender

@@ -22,6 +22,16 @@ import ./reading
 import ./withdrawals
 import ./submissions
 
+// A write asks for no response but its caller's, and has taken their lock first.
+claim before access.editable_response(_, sender) inside db.change {
+  any access.lock_sender(_, me) returned _ { me.id == sender.id }
+}
+
+// Nobody deletes another's account.
+claim before members.remove_account(_, id, _, _) inside db.change {
+  any access.lock_sender(_, me) returned _ { me.id == id }
+}
+
 fn add_routes(edit router: http.Router<Text>) {
   accounts.add_routes(edit router)
   consultations.add_routes(edit router)

@@ -7,7 +7,7 @@ import server/db { Tx }
 import server/http { SignedIn }
 import server/row
 import server/verbs { Verbs }
-import ./access { Membership, Turn }
+import ./access { Membership, Parts, Turn }
 import ./grouping
 import ./groups
 import ./letter
@@ -61,6 +61,16 @@ data Submission is Json { name: Name, publication: Publication, text: Letter }
 data Draft { text: Text, fingerprint: [u8; 32], weight: Size, is_public: Bool }
 
 fn drafts_of(sent: Submission) -> List<Draft> {
+  spec texts = letter.cut(sent.text)
+  claim fails == (texts.size > 1_000)
+  claim if succeeds {
+    result.size == texts.size and every at, draft in result {
+      draft.text == texts[at]
+        and draft.fingerprint == sha256.sha256(letter.normalized(texts[at]))
+        and draft.is_public == publication.is_public(sent.publication, sent.name, texts[at])
+    }
+  }
+
   parts = letter.cut(sent.text)
   if parts.size > max_paragraphs {
     fail error.bad_request("a response can have 1,000 paragraphs")
@@ -86,6 +96,17 @@ data NewPart is Row {
 }
 
 fn submit(me: SignedIn<Text>, edit tx: Tx, consultation: Int, sent: Submission) -> http.Response {
+  // What's saved is the letter's parts, in order, each marked by this submission's name and choice.
+  claim before Tx.insert_all<Parts, sql.Everyone, NewPart>(_, _, items, _) {
+    items.size == letter.cut(sent.text).size and every at, saved in items {
+      saved.position == at
+        and saved.text == letter.cut(sent.text)[at]
+        and saved.is_public == publication.is_public(sent.publication, sent.name, saved.text)
+    }
+  }
+
+  claim if succeeds { Tx.insert_all<Parts, sql.Everyone, NewPart> returned _ }
+
   drafts = drafts_of(sent)
   digest = sha256.sha256(sent.text)
 

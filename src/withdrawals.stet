@@ -16,6 +16,20 @@ pub fn add_routes(edit router: http.Router<Text>) {
 }
 
 fn withdraw(me: SignedIn<Text>, edit tx: Tx, consultation: Int) {
+  claim before erase_response(_, sender, from) { sender.id == me.id and from == consultation }
+  claim if succeeds { erase_response returned _ }
+
+  // A respondent's account goes if they have no response left afterward, and only then.
+  claim before consultations_answered(_, whose) { whose.id == me.id and erase_response returned _ }
+  claim if succeeds and me.role == 0 {
+    last consultations_answered returned left
+      and (not left.is_empty() or members.remove_account returned _)
+  }
+
+  claim before members.remove_account(_, _, _, _) {
+    me.role <= 0 and last consultations_answered returned left and left.is_empty()
+  }
+
   erase_response(edit tx, access.lock_sender(edit tx, me), consultation)
   if not access.is_staff(me.role) and consultations_answered(edit tx, me).is_empty() {
     members.remove_account(edit tx, me.id, access.permission_to_leave(me), database.accounts)
@@ -23,9 +37,19 @@ fn withdraw(me: SignedIn<Text>, edit tx: Tx, consultation: Int) {
 }
 
 fn leave(me: SignedIn<Text>, edit tx: Tx) {
+  claim if succeeds {
+    members.remove_account returned _ and any consultations_answered(_, whose) returned answered {
+      whose.id == me.id
+        and every consultation in answered { erase_response(_, _, consultation) returned _ }
+    }
+  }
+
   permission = access.permission_to_leave(me)
   sender = access.lock_sender(edit tx, me)
-  for consultation in consultations_answered(edit tx, me) {
+  consultations = consultations_answered(edit tx, me)
+  for done, consultation in consultations {
+    invariant every erased in consultations[..done] { erase_response(_, _, erased) returned _ }
+
     erase_response(edit tx, sender, consultation)
   }
 

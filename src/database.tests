@@ -39,6 +39,17 @@ test "the database refuses to change a letter's words, or to keep a paragraph th
   })
 }
 
+test "the database refuses a person's second response, or one that's nobody's" {
+  with_consultation(() => {
+    for name in ["ann", "bo"] { _ = respondent(name, "Keep it open.") }
+    expect breaks(
+      "one_response_each",
+      "update response set member_id = (select member_id from response where id = 1)",
+    )
+    expect breaks("response_member_id_fkey", "update response set member_id = 'x' where id = 2")
+  })
+}
+
 test "the database refuses a withdrawal that leaves something out, or takes another's copy" {
   with_consultation(() => {
     _ = respondent("ann", "Shared.\n\nMine.")

@@ -23,7 +23,12 @@ pub fn add_routes(edit router: http.Router<Text>) {
 
 type Paging = owned.Wanted<50>
 
-data Topic is Json, Row { id: Int, name: Text, respondents: Int }
+// No proof can see what a query counts, so this type and TopicView check each count before it's
+// published. `people` is how many have a response in the consultation.
+data Topic is Row { id: Int, name: Text, respondents: Int, people: Int = 0 }
+  where 0 <= respondents <= people
+
+Topic is Json { skip people }
 
 fn counted_topics(consultation: Int) -> sql.Rows<Topic> {
   """
@@ -31,7 +36,7 @@ fn counted_topics(consultation: Int) -> sql.Rows<Topic> {
       select count(distinct response_id) from {access.sendings(consultation)}
       where paragraph_id in (
         select paragraph_id from {access.tags(consultation)} where topic_id = topic.id)
-    ) as respondents
+    ) as respondents, (select count(*) from {access.memberships(consultation)}) as people
     from {access.topics(consultation)}
     """
 }
@@ -59,10 +64,14 @@ fn arguments(reader: Reader, consultation: Int, topic: Int) -> sql.Rows<Quoted> 
 
 // `supporters` counts everyone. `named` is the first page of those who chose to be named.
 data Argument is Json { paragraph: Int, text: Text, supporters: Int, named: Page<Text> }
+  where 1 <= supporters and named.items.size <= supporters
+
 data TopicView is Json { id: Int, name: Text, respondents: Int, arguments: Page<Argument> }
+  where arguments.items.all(argument => argument.supporters <= respondents)
 
 fn show(reader: Reader, edit tx: Tx, consultation: Int, topic: Int, paging: Paging) -> TopicView {
-  Topic { id, name, respondents } = error.found(tx.find<Topic>(counted_topics(consultation), topic))
+  Topic { id, name, respondents, .. } =
+    error.found(tx.find<Topic>(counted_topics(consultation), topic))
   rows = arguments(reader, consultation, topic)
   page = tx.page<Quoted>(rows, "supporters desc, paragraph desc", paging.page())
   items = page.items.map(quoted => Argument {

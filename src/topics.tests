@@ -1,6 +1,8 @@
+import tasks
 import server/scenarios { TestClient, anonymous }
 import ./scene {
-  add_staff, add_topic, own_response, respondent, submission, tag_path, with_consultation,
+  add_staff, add_topic, logged_in, login_of, own_response, respondent, submission, tag_path,
+  with_consultation,
 }
 
 with scenarios
@@ -37,6 +39,37 @@ test "a person counts once in a topic, however many paragraphs and submissions t
 
     expect ann.put(own_response, submission("Ann", "I've changed my mind.")).status() == 200
     expect anonymous().get(view).int_at("respondents") == 1
+  })
+}
+
+test "a person counts once, from another session or with their address in capitals" {
+  with_consultation(() => {
+    _ = respondent("ann", "Open late.")
+    _ = tag_everything()
+    expect anonymous().post("/accounts", login_of("ANN")).status() == 409
+    expect logged_in("ANN").put(own_response, submission("Annie", "Open late.")).status() == 200
+    expect anonymous().get(view).int_at("respondents") == 1
+  })
+}
+
+test "a person counts once even while their response is being replaced" {
+  with_consultation(() => {
+    ann = respondent("ann", "Open late.\n\nOpen early.")
+    _ = respondent("bo", "Open late.\n\nOpen early.")
+    _ = tag_everything()
+    (first, second, seen) = simulate(
+      only: [],
+      () => tasks.all(
+        () => ann.put(own_response, submission("Ann", "Open early.\n\nOpen early.")).status(),
+        () => ann.put(own_response, submission("Ann", "Open late.", "anonymous")).status(),
+        () => List.filled_by(4, _ => anonymous().get(view)),
+      ),
+    )
+
+    expect first == 200 and second == 200
+    for topic in seen {
+      expect topic.int_at("respondents") == 2 and topic.int_at("arguments.items.0.supporters") == 2
+    }
   })
 }
 

@@ -1,0 +1,88 @@
+// Each scene is played in two worlds that differ only in a secret. The outsiders then try every
+// route, and have to be sent the same bytes in both, so a count, an order or a refusal can't leak
+// it. They try each word and id of the scene in each input, so keep the scenes small.
+import server/scenarios { Reply, TestClient, anonymous }
+import server/two_worlds
+import ./scene {
+  add_topic, logged_in, own_response, signed_up, submission, tag_path, with_consultation,
+}
+
+with scenarios
+
+const view: Str = "/consultations/1/topics/1"
+
+fn send(client: TestClient, name: Str, text: Str, publication: Str) -> Reply {
+  reply = client.put(own_response, submission(name, text, publication))
+  expect reply.status() == 201
+  reply
+}
+
+fn tag(admin: TestClient, paragraphs: [Int]) {
+  expect add_topic(admin, "Hours").status() == 201
+  for paragraph in paragraphs { expect admin.put(tag_path(1, paragraph), "").status() == 204 }
+}
+
+// A page's cursor could give away a row that isn't shown.
+const short_pages: List<Text> = ["{view}?limit=1", "{view}/arguments/1/supporters?limit=1"]
+
+test "no reply depends on a hidden name, even for an admin" {
+  set_time_limit(5m)
+  two_worlds.run(with_consultation, worlds => {
+    (ann, con, admin) = (signed_up("ann"), signed_up("con"), logged_in("admin"))
+
+    // The hidden names sort before the admin's in one world, and after it in the other.
+    _ = worlds.secretly_either(
+      owner: ann,
+      outsiders: [anonymous(), admin],
+      () => {
+        _ = send(con, "Abe", "Yes.", "confidential")
+        send(ann, "Ada", "Yes.", "anonymous")
+      },
+      () => {
+        _ = send(con, "Zoë", "Yes.", "confidential")
+        send(ann, "Yvonne", "Yes.", "anonymous")
+      },
+    )
+    _ = send(admin, "Max", "Yes.", "named")
+    tag(admin, [1])
+    expect anonymous().get(view).int_at("respondents") == 3
+    worlds.also_get(short_pages + ["/consultations/1/groups/1/responses?limit=1"])
+  })
+}
+
+// Both letters have Bo's tagged paragraph, and as many others. NOTES.md says why those two facts
+// aren't secret. Only one has Bo's untagged paragraph, which he can't use to test a guess.
+test "no public reply depends on confidential words" {
+  set_time_limit(5m)
+  two_worlds.run(with_consultation, worlds => {
+    (con, bo) = (signed_up("con"), signed_up("bo"))
+    _ = worlds.secretly_either(
+      owner: con,
+      outsiders: [anonymous(), bo],
+      () => send(con, "Con", "yes.\n\nAah.\n\nGuess.", "confidential"),
+      () => send(con, "Con", "YES.\n\nZigzags.\n\nOther.", "confidential"),
+    )
+    _ = send(bo, "Bo", "Yes.\n\nGuess.\n\nMine.", "named")
+    tag(logged_in("admin"), [1, 2, 6])
+    expect anonymous().get(view).int_at("arguments.items.size") == 2
+    worlds.also_get(
+      short_pages + ["{view}/arguments/2/supporters", "{view}/arguments/3/supporters"]
+    )
+  })
+}
+
+test "no public reply depends on an anonymous sender's signed paragraph" {
+  set_time_limit(5m)
+  two_worlds.run(with_consultation, worlds => {
+    (ann, bo) = (signed_up("ann"), signed_up("bo"))
+    _ = worlds.secretly_either(
+      owner: ann,
+      outsiders: [anonymous(), bo],
+      () => send(ann, "Ash", "Yes.\n\nYours,\nASH", "anonymous"),
+      () => send(ann, "王伟", "Yes.\n\n我是王伟。", "anonymous"),
+    )
+    tag(logged_in("admin"), [1, 2])
+    expect anonymous().get(view).int_at("arguments.items.size") == 1
+    worlds.also_get(short_pages + ["{view}/arguments/2/supporters"])
+  })
+}

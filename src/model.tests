@@ -1,61 +1,104 @@
 // Runs generated steps on the server and on a plain model, which calls none of the server's code.
-import json
-import server/scenarios { TestClient, anonymous }
+import json { Json }
+import server/scenarios { Reply, TestClient, anonymous }
 import ./scene {
-  add_topic, count_of, logged_in, own_response, paragraph_on, signed_up, submission, tag_path,
-  with_consultation,
+  add_topic, count_of, logged_in, own_response, signed_up, submission, tag_path, with_consultation,
 }
 
 with scenarios
 
+// ## What's drawn
+
 type Person = ann | bob | cyd | dee
-type Point = a | b | c | d | e  // Their paragraphs are equally long.
 type Choice = named | anonymous | confidential
 type Topic = hours | books
-data Sent { first: Point, rest: List<Point>, choice: Choice } where rest.size <= 3
+
+// The first two are equally long, and the essay is longer than both together.
+table Point  | text: Str {
+  late       | "open the library late on each weekday evening."
+  greeting   | "dear minister,"
+  early      | "open the library soon on each weekday morning."
+  essay      | "a town that has no library has nowhere to sit, to read or to learn that doesn't cost any money."
+  just_long  | "this one is just long enough to count it"
+  just_short | "this one is a bit too short to count it"
+  praise     | "ann is right"
+}
+
+expect Point.all.map(point => point.text.size) == [46, 14, 46, 95, 40, 39, 12]
+
+data Sent { first: Point, rest: List<Point>, choice: Choice, is_signed: Bool } where rest.size <= 3
+
+// One of the things that there are when its step is taken, such as a paragraph that was sent.
+type Pick = Int where 0 <= it < 12
 
 type Step =
   | submit(Person, Sent)
   | withdraw(Person)
-  | tag(Topic, Point)
+  | tag(Topic, Pick)
   | join(Person, Person)
   | set_apart(Person)
 
 type Steps = List<Step> where it.size <= 10
 
-// Each person spaces their paragraphs in their own way.
-fn wording(person: Person, point: Point) -> Text {
-  paragraph_on(point.name).replace(" ", " ".repeat(1 + Int(person)))
-}
+// ## The model, where a paragraph is its words in lower case
 
-data Entry { person: Person, points: List<Point>, choice: Choice, group: Int, is_pinned: Bool }
+data Entry { person: Person, paragraphs: List<Text>, choice: Choice, group: Int, is_pinned: Bool }
+
+// Each person spaces their words in their own way, and puts their last three paragraphs in
+// capitals.
+fn Entry.wording(self, at: Int) -> Text {
+  spaced = @paragraphs[at].replace(" ", " ".repeat(1 + Int(@person)))
+  if at < 2 { spaced } else { spaced.upper_ascii() }
+}
 
 fn Entry.text(self) -> Text {
-  @points.map(point => wording(@person, point)).join("\r\n\r\n")
+  List.filled_by(@paragraphs.size, at => @wording(at)).join("\r\n\r\n")
 }
 
-type Model { entries: List<Entry> = [], tags: List<(Topic, Point)> = [], groups_made: Int = 0 }
+fn Entry.may_be_quoted(self, paragraph: Str) -> Bool {
+  @choice is :named or (@choice is :anonymous and not paragraph.words().has(@person.name))
+}
+
+fn distinct(paragraphs: [Text]) -> List<Text> { Set.of(paragraphs).keys() }
+
+fn common(one: [Text], other: [Text]) -> List<Text> { distinct(one).filter(p => other.has(p)) }
+
+fn weight(paragraphs: [Text]) -> Int {
+  distinct(paragraphs).filter(p => p.size >= 40).sum(p => p.size)
+}
+
+fn are_same(one: [Text], other: [Text]) -> Bool { Set.of(one) == Set.of(other) }
+
+fn are_alike(one: [Text], other: [Text]) -> Bool {
+  shared = weight(common(one, other))
+  are_same(one, other) or (shared > 0 and 2 * shared >= min(weight(one), weight(other)))
+}
+
+fn earliest_wording(senders: [Entry], paragraph: Text) -> Text? {
+  sender = try senders.first()
+  sender.wording(try sender.paragraphs.find(paragraph))
+}
+
+// The entries are in the order that people first responded.
+type Model { entries: List<Entry> = [], tags: List<(Topic, Text)> = [], groups_made: Int = 0 }
 
 fn Model.entry(self, person: Person) -> Entry? {
   copy try @entries.first_where(e => e.person == person)
 }
 
+fn Model.paragraphs(self) -> List<Text> { distinct(@entries.flat_map(e => copy e.paragraphs)) }
 fn Model.members(self, group: Int) -> List<Entry> { @entries.filter(e => e.group == group) }
-fn Model.senders(self, point: Point) -> List<Entry> { @entries.filter(e => e.points.has(point)) }
 
-fn Model.is_shared(self, group: Int, point: Point) -> Bool {
-  @members(group).count(e => e.points.has(point)) > 1
+fn Model.senders(self, paragraph: Text) -> List<Entry> {
+  @entries.filter(e => e.paragraphs.has(paragraph))
 }
 
-fn Model.text_of(self, group: Int) -> List<Point> {
-  if @members(group) is [only] { return Point.all.filter(point => only.points.has(point)) }
-  Point.all.filter(point => @is_shared(group, point))
+fn Model.shared_text(self, group: Int) -> List<Text> {
+  @paragraphs().filter(paragraph => @senders(paragraph).count(e => e.group == group) > 1)
 }
 
-fn common(one: [Point], other: [Point]) -> Int { Point.all.count(p => one.has(p) and other.has(p)) }
-
-fn are_alike(one: [Point], other: [Point]) -> Bool {
-  common(one, other) > 0 and 2 * common(one, other) >= min(common(one, one), common(other, other))
+fn Model.text_of(self, group: Int) -> List<Text> {
+  if @members(group) is [only] { distinct(only.paragraphs) } else { @shared_text(group) }
 }
 
 fn Model.new_group(edit self) -> Int {
@@ -63,28 +106,32 @@ fn Model.new_group(edit self) -> Int {
   @groups_made
 }
 
-fn Model.submit(edit self, person: Person, points: List<Point>, choice: Choice) {
-  before = @entry(person)
-  @entries.retain(e => e.person != person)
-  if before is some(old_entry) {
-    is_same = Point.all.all(p => points.has(p) == old_entry.points.has(p))
-    if is_same or (old_entry.is_pinned and are_alike(points, old_entry.points)) {
-      return @entries.push(Entry { ..old_entry, points, choice })
+fn Model.submit(edit self, person: Person, paragraphs: List<Text>, choice: Choice) {
+  at = @entries.find_where(e => e.person == person) else @entries.size
+  if at < @entries.size {
+    before = @entries.remove(at)
+    if are_same(paragraphs, before.paragraphs)
+        or (before.is_pinned and are_alike(paragraphs, before.paragraphs)) {
+      return @entries.insert(at, Entry { ..before, paragraphs, choice })
     }
   }
 
-  alike = range_of(@groups_made).filter(group => are_alike(points, @text_of(group)))
-  best = alike.min_by(group => (-common(points, @text_of(group)), @text_of(group).size, group))
+  alike = @entries.map(e => e.group).filter(group => are_alike(paragraphs, @text_of(group)))
+  best = alike.min_by(group => {
+    shared = common(paragraphs, @text_of(group))
+    (-weight(shared), -shared.size, @text_of(group).size, group)
+  })
+
   loose = alike.filter(group => @members(group) is [only] and not only.is_pinned)
   group = best else @new_group()
   for edit entry in @entries {
     if loose.has(entry.group) { entry.group = group }
   }
 
-  @entries.push(Entry { person, points, choice, group, is_pinned: false })
+  @entries.insert(at, Entry { person, paragraphs, choice, group, is_pinned: false })
 }
 
-fn range_of(last: Int) -> List<Int> { List.filled_by(last, i => i + 1) }
+// ## Taking a step on both sides
 
 // The server's side. An account goes with its response, so people sign up as they need to.
 type Site {
@@ -97,15 +144,14 @@ fn Site.group_of(self, person: Person) -> Int {
   @admin.get("/consultations/1/responses/{@ids[person]}").int_at("group")
 }
 
-fn Site.paragraph_of(self, point: Point) -> Int {
-  listed = @admin.get("/consultations/1/paragraphs")
-  for i in 0..listed.int_at("items.size") {
-    if listed.text_at("items.{i}.text").ends_with(" {point.name}.") {
-      return listed.int_at("items.{i}.id")
-    }
-  }
+data Listed is Json { id: Int, text: Text, senders: Int, topics: List<Int> }
 
-  panic("a paragraph that was sent isn't listed")
+fn Site.listed_paragraphs(self) -> List<Listed> {
+  json.decode_strict<List<Listed>>(@admin.get("/consultations/1/paragraphs").json_at("items"))
+}
+
+fn ids_of(listed: [Listed]) -> Map<Text, Int> {
+  Map.of(listed, each => (each.text.lower_ascii().words().list().join(" "), each.id))
 }
 
 fn take_step(edit site: Site, edit model: Model, step: Step) {
@@ -113,7 +159,9 @@ fn take_step(edit site: Site, edit model: Model, step: Step) {
     :submit(person, sent) => {
       is_first = model.entry(person) is none
       if is_first { site.clients[person] = signed_up(person.name) }
-      model.submit(person, [sent.first] + sent.rest, sent.choice)
+      var paragraphs = ([sent.first] + sent.rest).map(point => copy point.text)
+      if sent.is_signed { paragraphs.push("yours, {person.name}") }
+      model.submit(person, paragraphs, sent.choice)
       text = model.entry(person)?.text() else panic("it was just submitted")
       reply =
         site.clients[person].put(own_response, submission(person.name, text, sent.choice.name))
@@ -124,9 +172,11 @@ fn take_step(edit site: Site, edit model: Model, step: Step) {
       expect site.clients[person].delete(own_response).status() == 204
       model.entries.retain(e => e.person != person)
     }
-    :tag(topic, point) => if not model.senders(point).is_empty() {
-      expect site.admin.put(tag_path(Int(topic) + 1, site.paragraph_of(point)), "").status() == 204
-      model.tags.push_unique((topic, point))
+    :tag(topic, pick) => if not model.entries.is_empty() {
+      paragraph = copy model.paragraphs()[pick % model.paragraphs().size]
+      id = ids_of(site.listed_paragraphs())[paragraph]
+      expect site.admin.put(tag_path(Int(topic) + 1, id), "").status() == 204
+      model.tags.push_unique((topic, paragraph))
     }
     :join(one, other) => if (model.entry(one), model.entry(other)) is (some(into), some(from)) {
       body = "\{\"groups\":[{site.group_of(other)}]}"
@@ -152,47 +202,126 @@ fn take_step(edit site: Site, edit model: Model, step: Step) {
     }
   }
 
-  model.tags = model.tags.filter(((_, point)) => not model.senders(point).is_empty())
+  model.tags = model.tags.filter(((_, paragraph)) => not model.senders(paragraph).is_empty())
 }
 
-fn check_responses(site: Site, model: Model) {
-  seen = model.entries.map(e => site.admin.get("/consultations/1/responses/{site.ids[e.person]}"))
+// ## Comparing them
+
+// Returns each paragraph's id.
+fn check_paragraphs(site: Site, model: Model) -> Map<Text, Int> {
+  listed = site.listed_paragraphs()
+  ids = ids_of(listed)
+  expected = model.paragraphs().map(paragraph => Listed {
+    id: ids[paragraph],
+    text: earliest_wording(model.senders(paragraph), paragraph) else panic("it has a sender"),
+    senders: model.senders(paragraph).size,
+    topics: Topic.all.filter(topic => model.tags.has((topic, paragraph))).map(t => Int(t) + 1),
+  })
+
+  expect listed == expected.sorted_by(each => (-each.senders, -each.id))
+  ids
+}
+
+data Addition is Json { paragraph: Int, text: Text }
+
+data Response is Json {
+  id: Int,
+  group: Int,
+  name: Text?,
+  publication: Text,
+  submitted_at: Moment,
+  shared: List<Int>,
+  additions: List<Addition>,
+  text: Text,
+}
+
+data Shared is Json { paragraph: Int, text: Text, senders: Int }
+
+fn check_responses(site: Site, model: Model, ids: Map<Text, Int>) {
+  seen = model.entries.map(e => {
+    json.decode_strict<Response>(
+      site.admin.get("/consultations/1/responses/{site.ids[e.person]}").body
+    )
+  })
+
   for i, entry in model.entries {
-    expect seen[i].text_at("text") == entry.text()
-    expect seen[i].contains(entry.person.name) == (entry.choice is :named)
-    own = entry.points.filter(point => not model.is_shared(entry.group, point))
-    expect seen[i].int_at("additions.size") == own.size
-    for at, point in own {
-      expect seen[i].text_at("additions.{at}.text") == wording(entry.person, point)
+    expect site.clients[entry.person].get(own_response).text_at("text") == entry.text()
+    shared = model.shared_text(entry.group)
+    own = List
+      .filled_by(entry.paragraphs.size, at => at)
+      .filter(at => not shared.has(entry.paragraphs[at]))
+    expect seen[i] == Response {
+      ..seen[i],
+      name: if entry.choice is :named { copy entry.person.name } else { none },
+      publication: entry.choice.name,
+      shared: entry.paragraphs.filter(p => shared.has(p)).map(p => ids[p]),
+      additions: own.map(at => Addition {
+        paragraph: ids[entry.paragraphs[at]],
+        text: entry.wording(at),
+      }),
+      text: entry.text(),
     }
 
     for j, other in model.entries {
-      expect (seen[i].int_at("group") == seen[j].int_at("group")) == (entry.group == other.group)
+      expect (seen[i].group == seen[j].group) == (entry.group == other.group)
+    }
+
+    if model.members(entry.group)[0].person == entry.person {
+      check_shared_text(
+        site.admin.get("/consultations/1/groups/{seen[i].group}/text"),
+        model,
+        entry.group,
+        ids,
+      )
     }
   }
-
-  expect count_of("select count(*) from st_member") == model.entries.size + 1
-  expect count_of("select count(*) from paragraph")
-    == Point.all.count(p => not model.senders(p).is_empty())
 }
 
-fn check_public_view(model: Model, topic: Topic) {
-  view = anonymous().get("/consultations/1/topics/{Int(topic) + 1}")
-  tagged = Point.all.filter(point => model.tags.has((topic, point)))
-  expect view.int_at("respondents") == model.entries.count(e => e.points.any(p => tagged.has(p)))
+fn check_shared_text(reply: Reply, model: Model, group: Int, ids: Map<Text, Int>) {
+  expected = model.shared_text(group).map(paragraph => {
+    senders = model.senders(paragraph).filter(e => e.group == group)
+    text = earliest_wording(senders, paragraph) else panic("it has senders")
+    Shared { paragraph: ids[paragraph], text, senders: senders.size }
+  })
 
-  shown = tagged.filter(point => model.senders(point).any(e => e.choice is not :confidential))
-  arguments = json.parse(view.body).at("arguments").at("items").items().list()
-  expect arguments.size == shown.size
-  for point in shown {
-    senders = model.senders(point)
-    allowed = senders.filter(e => e.choice is not :confidential).map(e => wording(e.person, point))
-    argument = arguments.first_where(each => allowed.has(each.at("text").as_text() else ""))
-      else panic("an argument is missing")
-    expect argument.at("supporters").int() == senders.size
-    named = senders.filter(e => e.choice is :named).map(e => copy e.person.name)
-    expect argument.at("named").at("items").decode<List<Text>>().sorted() == named.sorted()
+  seen = json.decode_strict<List<Shared>>(reply.json_at("items"))
+  expect seen.sorted_by(each => each.paragraph) == expected.sorted_by(each => each.paragraph)
+}
+
+data Names is Json { items: List<Text> }
+data Argument is Json { paragraph: Int, text: Text, supporters: Int, named: Names }
+
+fn check_topic(site: Site, model: Model, ids: Map<Text, Int>, topic: Topic) {
+  tagged = model.paragraphs().filter(paragraph => model.tags.has((topic, paragraph)))
+  respondents = model.entries.count(e => e.paragraphs.any(p => tagged.has(p)))
+  for is_staff in [false, true] {
+    arguments = tagged.filter_map(paragraph => {
+      senders = model.senders(paragraph)
+      quotable = senders.filter(e => is_staff or e.may_be_quoted(paragraph))
+      some(Argument {
+        paragraph: ids[paragraph],
+        text: try earliest_wording(quotable, paragraph),
+        supporters: senders.size,
+        named: Names {
+          items: senders.filter(e => e.choice is :named).map(e => copy e.person.name),
+        },
+      })
+    })
+
+    path = "/consultations/1/topics/{Int(topic) + 1}"
+    view = if is_staff { site.admin.get(path) } else { anonymous().get(path) }
+    expect view.int_at("respondents") == respondents
+    expect json.decode_strict<List<Argument>>(view.json_at("arguments.items"))
+      == arguments.sorted_by(each => (-each.supporters, -each.paragraph))
   }
+}
+
+fn check(site: Site, model: Model) {
+  ids = check_paragraphs(site, model)
+  check_responses(site, model, ids)
+  for topic in Topic.all { check_topic(site, model, ids, topic) }
+  expect count_of("select count(*) from st_member") == model.entries.size + 1
+  expect count_of("select count(*) from paragraph") == model.paragraphs().size
 }
 
 test "the server agrees with a plain model" (letters: [Sent; 3], steps: Steps) {
@@ -204,13 +333,14 @@ test "the server agrees with a plain model" (letters: [Sent; 3], steps: Steps) {
     // Start with some responses and tags, so that most steps have something to act on.
     for i, sent in letters {
       take_step(edit site, edit model, :submit(Person.all[i], sent))
-      take_step(edit site, edit model, :tag(:hours, sent.first))
     }
+
+    for pick in 0..model.paragraphs().size { take_step(edit site, edit model, :tag(:hours, pick)) }
+    check(site, model)
 
     for step in steps {
       take_step(edit site, edit model, step)
-      check_responses(site, model)
-      for topic in Topic.all { check_public_view(model, topic) }
+      check(site, model)
     }
   })
 }

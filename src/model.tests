@@ -1,9 +1,7 @@
 // Runs generated steps on the server and on a plain model, which calls none of the server's code.
 import json { Json }
 import server/scenarios { Reply, TestClient, anonymous }
-import ./scene {
-  add_topic, count_of, logged_in, own_response, signed_up, submission, tag_path, with_consultation,
-}
+import ./scene { count_of, logged_in, signed_up, submission, with_consultation }
 
 with scenarios
 
@@ -35,10 +33,15 @@ type Step =
   | submit(Person, Sent)
   | withdraw(Person)
   | tag(Topic, Pick)
+  | untag(Topic, Pick)
   | join(Person, Person)
   | set_apart(Person)
+  | divide_by(Person, Pick)
+  | replace_topic(Topic)
+  | delete_account(Person)
 
-type Steps = List<Step> where it.size <= 10
+type Consultation = libraries | buses
+type Steps = List<(Consultation, Step)> where it.size <= 12
 
 // ## The model, where a paragraph is its words in lower case
 
@@ -79,7 +82,7 @@ fn earliest_wording(senders: [Entry], paragraph: Text) -> Text? {
   sender.wording(try sender.paragraphs.find(paragraph))
 }
 
-// The entries are in the order that people first responded.
+// One consultation. The entries are in the order that people first responded.
 type Model { entries: List<Entry> = [], tags: List<(Topic, Text)> = [], groups_made: Int = 0 }
 
 fn Model.entry(self, person: Person) -> Entry? {
@@ -131,78 +134,148 @@ fn Model.submit(edit self, person: Person, paragraphs: List<Text>, choice: Choic
   @entries.insert(at, Entry { person, paragraphs, choice, group, is_pinned: false })
 }
 
-// ## Taking a step on both sides
+fn Model.withdraw(edit self, person: Person) { @entries.retain(e => e.person != person) }
 
-// The server's side. An account goes with its response, so people sign up as they need to.
-type Site {
-  admin: TestClient,
-  clients: Map<Person, TestClient> = Map(),
-  ids: Map<Person, Int> = Map(),
+fn Model.drop_unsent_tags(edit self) {
+  @tags = @tags.filter(((_, paragraph)) => not @senders(paragraph).is_empty())
 }
 
+fn Model.pick(self, pick: Pick) -> Text? {
+  if @entries.is_empty() { none } else { copy @paragraphs()[pick % @paragraphs().size] }
+}
+
+fn Model.join(edit self, into: Int, from: Int) -> Bool {
+  if into == from { return false }
+  for edit entry in @entries {
+    if entry.group == from { entry.group = into }
+    if entry.group == into { entry.is_pinned = true }
+  }
+
+  true
+}
+
+fn Model.divide(edit self, group: Int, moving: [Person]) -> Bool {
+  if moving.is_empty() or moving.size == @members(group).size { return false }
+  new_group = @new_group()
+  for edit entry in @entries {
+    if entry.group == group { entry.is_pinned = true }
+    if moving.has(entry.person) { entry.group = new_group }
+  }
+
+  true
+}
+
+// ## Taking a step on both sides
+
+// The server's side of one consultation.
+type Site {
+  admin: TestClient,
+  path: Text,
+  ids: Map<Person, Int> = Map(),
+  topics: Map<Topic, Int> = Map(),
+}
+
+fn Site.add_topic(edit self, topic: Topic) {
+  @topics[topic] =
+    @admin.post("{@path}/topics", json.object().put("name", topic.name).finish()).int_at("id")
+}
+
+fn Site.topic_path(self, topic: Topic) -> Text { "{@path}/topics/{@topics[topic]}" }
+
 fn Site.group_of(self, person: Person) -> Int {
-  @admin.get("/consultations/1/responses/{@ids[person]}").int_at("group")
+  @admin.get("{@path}/responses/{@ids[person]}").int_at("group")
+}
+
+fn Site.regroup(self, person: Person, action: Str, body: Str) -> Int {
+  @admin.post("{@path}/groups/{@group_of(person)}/{action}", body).status()
 }
 
 data Listed is Json { id: Int, text: Text, senders: Int, topics: List<Int> }
 
 fn Site.listed_paragraphs(self) -> List<Listed> {
-  json.decode_strict<List<Listed>>(@admin.get("/consultations/1/paragraphs").json_at("items"))
+  json.decode_strict<List<Listed>>(@admin.get("{@path}/paragraphs").json_at("items"))
 }
 
 fn ids_of(listed: [Listed]) -> Map<Text, Int> {
   Map.of(listed, each => (each.text.lower_ascii().words().list().join(" "), each.id))
 }
 
-fn take_step(edit site: Site, edit model: Model, step: Step) {
+fn Site.id_of(self, paragraph: Text) -> Int { ids_of(@listed_paragraphs())[paragraph] }
+
+// An account goes with its last response, so people sign up as they need to.
+type World { sites: [Site; 2], models: [Model; 2], clients: Map<Person, TestClient> = Map() }
+
+fn World.has_account(self, person: Person) -> Bool {
+  @models.any(model => model.entry(person) is not none)
+}
+
+fn World.take_step(edit self, consultation: Consultation, step: Step) {
+  if step is :submit(person, _) and not @has_account(person) {
+    @clients[person] = signed_up(person.name)
+  }
+
+  edit site = @sites[Int(consultation)]
+  edit model = @models[Int(consultation)]
   match step {
     :submit(person, sent) => {
       is_first = model.entry(person) is none
-      if is_first { site.clients[person] = signed_up(person.name) }
       var paragraphs = ([sent.first] + sent.rest).map(point => copy point.text)
       if sent.is_signed { paragraphs.push("yours, {person.name}") }
       model.submit(person, paragraphs, sent.choice)
       text = model.entry(person)?.text() else panic("it was just submitted")
-      reply =
-        site.clients[person].put(own_response, submission(person.name, text, sent.choice.name))
+      body = submission(person.name, text, sent.choice.name)
+      reply = @clients[person].put("{site.path}/response", body)
       expect reply.status() == if is_first { 201 } else { 200 }
       site.ids[person] = reply.int_at("id")
     }
-    :withdraw(person) => if model.entry(person) is not none {
-      expect site.clients[person].delete(own_response).status() == 204
-      model.entries.retain(e => e.person != person)
+    :withdraw(person) => if @clients.has(person) {
+      expect @clients[person].delete("{site.path}/response").status()
+        == if model.entry(person) is none { 404 } else { 204 }
+      model.withdraw(person)
     }
-    :tag(topic, pick) => if not model.entries.is_empty() {
-      paragraph = copy model.paragraphs()[pick % model.paragraphs().size]
-      id = ids_of(site.listed_paragraphs())[paragraph]
-      expect site.admin.put(tag_path(Int(topic) + 1, id), "").status() == 204
+    :delete_account(person) => if @clients.has(person) {
+      expect @clients[person].delete("/account").status() == 204
+      for edit answered in @models { answered.withdraw(person) }
+    }
+    :tag(topic, pick) => if model.pick(pick) is some(paragraph) {
+      path = "{site.topic_path(topic)}/arguments/{site.id_of(paragraph)}"
+      expect site.admin.put(path, "").status() == 204
       model.tags.push_unique((topic, paragraph))
     }
-    :join(one, other) => if (model.entry(one), model.entry(other)) is (some(into), some(from)) {
-      body = "\{\"groups\":[{site.group_of(other)}]}"
-      status = site.admin.post("/consultations/1/groups/{site.group_of(one)}/join", body).status()
-      expect status == if into.group == from.group { 400 } else { 200 }
-      if status == 400 { return }
-      for edit entry in model.entries {
-        if entry.group == from.group { entry.group = into.group }
-        if entry.group == into.group { entry.is_pinned = true }
-      }
+    :untag(topic, pick) => if model.pick(pick) is some(paragraph) {
+      path = "{site.topic_path(topic)}/arguments/{site.id_of(paragraph)}"
+      expect site.admin.delete(path).status()
+        == if model.tags.has((topic, paragraph)) { 204 } else { 404 }
+      model.tags.retain(tag => tag != (topic, paragraph))
     }
-    :set_apart(person) => if model.entry(person) is some(moved) {
-      body = "\{\"move\":\{\"responses\":[{site.ids[person]}]}}"
+    :replace_topic(topic) => {
+      expect site.admin.delete(site.topic_path(topic)).status() == 204
+      site.add_topic(topic)
+      model.tags.retain(tag => tag.0 != topic)
+    }
+    :join(one, other) => if (model.entry(one), model.entry(other)) is (some(into), some(from)) {
+      status = site.regroup(one, "join", "\{\"groups\":[{site.group_of(other)}]}")
+      expect status == if model.join(into.group, from.group) { 200 } else { 400 }
+    }
+    :set_apart(person) => if model.entry(person) is some(entry) {
+      status = site.regroup(person, "divide", "\{\"move\":\{\"responses\":[{site.ids[person]}]}}")
+      expect status == if model.divide(entry.group, [person]) { 201 } else { 409 }
+    }
+    :divide_by(person, pick) => if (model.entry(person), model.pick(pick))
+        is (some(entry), some(paragraph)) {
+      moving = model.senders(paragraph).filter(e => e.group == entry.group).map(e => e.person)
       status =
-        site.admin.post("/consultations/1/groups/{site.group_of(person)}/divide", body).status()
-      expect status == if model.members(moved.group).size > 1 { 201 } else { 409 }
-      if status == 409 { return }
-      group = model.new_group()
-      for edit entry in model.entries {
-        if entry.group == moved.group { entry.is_pinned = true }
-        if entry.person == person { entry.group = group }
-      }
+        site.regroup(person, "divide", "\{\"move\":\{\"paragraph\":{site.id_of(paragraph)}}}")
+      expect status == if model.divide(entry.group, moving) { 201 } else { 409 }
     }
   }
 
-  model.tags = model.tags.filter(((_, paragraph)) => not model.senders(paragraph).is_empty())
+  for edit changed in @models { changed.drop_unsent_tags() }
+  for person in Person.all.filter(person => not @has_account(person)) {
+    if @clients.swap_remove(person) is some(gone) {
+      expect gone.post("/logout", "").status() == 401
+    }
+  }
 }
 
 // ## Comparing them
@@ -215,7 +288,10 @@ fn check_paragraphs(site: Site, model: Model) -> Map<Text, Int> {
     id: ids[paragraph],
     text: earliest_wording(model.senders(paragraph), paragraph) else panic("it has a sender"),
     senders: model.senders(paragraph).size,
-    topics: Topic.all.filter(topic => model.tags.has((topic, paragraph))).map(t => Int(t) + 1),
+    topics: Topic.all
+      .filter(topic => model.tags.has((topic, paragraph)))
+      .map(t => site.topics[t])
+      .sorted(),
   })
 
   expect listed == expected.sorted_by(each => (-each.senders, -each.id))
@@ -239,13 +315,10 @@ data Shared is Json { paragraph: Int, text: Text, senders: Int }
 
 fn check_responses(site: Site, model: Model, ids: Map<Text, Int>) {
   seen = model.entries.map(e => {
-    json.decode_strict<Response>(
-      site.admin.get("/consultations/1/responses/{site.ids[e.person]}").body
-    )
+    json.decode_strict<Response>(site.admin.get("{site.path}/responses/{site.ids[e.person]}").body)
   })
 
   for i, entry in model.entries {
-    expect site.clients[entry.person].get(own_response).text_at("text") == entry.text()
     shared = model.shared_text(entry.group)
     own = List
       .filled_by(entry.paragraphs.size, at => at)
@@ -268,7 +341,7 @@ fn check_responses(site: Site, model: Model, ids: Map<Text, Int>) {
 
     if model.members(entry.group)[0].person == entry.person {
       check_shared_text(
-        site.admin.get("/consultations/1/groups/{seen[i].group}/text"),
+        site.admin.get("{site.path}/groups/{seen[i].group}/text"),
         model,
         entry.group,
         ids,
@@ -308,7 +381,7 @@ fn check_topic(site: Site, model: Model, ids: Map<Text, Int>, topic: Topic) {
       })
     })
 
-    path = "/consultations/1/topics/{Int(topic) + 1}"
+    path = site.topic_path(topic)
     view = if is_staff { site.admin.get(path) } else { anonymous().get(path) }
     expect view.int_at("respondents") == respondents
     expect json.decode_strict<List<Argument>>(view.json_at("arguments.items"))
@@ -316,31 +389,48 @@ fn check_topic(site: Site, model: Model, ids: Map<Text, Int>, topic: Topic) {
   }
 }
 
-fn check(site: Site, model: Model) {
-  ids = check_paragraphs(site, model)
-  check_responses(site, model, ids)
-  for topic in Topic.all { check_topic(site, model, ids, topic) }
-  expect count_of("select count(*) from st_member") == model.entries.size + 1
-  expect count_of("select count(*) from paragraph") == model.paragraphs().size
+fn World.check(self) {
+  for i, model in @models {
+    site = @sites[i]
+    ids = check_paragraphs(site, model)
+    check_responses(site, model, ids)
+    for topic in Topic.all { check_topic(site, model, ids, topic) }
+    for entry in model.entries {
+      expect @clients[entry.person].get("{site.path}/response").text_at("text") == entry.text()
+    }
+  }
+
+  expect count_of("select count(*) from st_member") == 1 + Person.all.count(p => @has_account(p))
+  expect count_of("select count(*) from paragraph") == @models.sum(model => model.paragraphs().size)
 }
 
-test "the server agrees with a plain model" (letters: [Sent; 3], steps: Steps) {
+test "the server agrees with a plain model" (letters: [Sent; 3], others: [Sent; 2], steps: Steps) {
   set_time_limit(5m)
   with_consultation(() => {
-    var site = Site { admin: logged_in("admin") }, model = Model {}
-    for topic in Topic.all { expect add_topic(site.admin, topic.name).status() == 201 }
-
-    // Start with some responses and tags, so that most steps have something to act on.
-    for i, sent in letters {
-      take_step(edit site, edit model, :submit(Person.all[i], sent))
+    admin = logged_in("admin")
+    expect admin.post("/consultations", `{"title":"Buses"}`).int_at("id") == 2
+    var world = World {
+      sites: [Site { admin, path: "/consultations/1" }, Site { admin, path: "/consultations/2" }],
+      models: [Model {}, Model {}],
     }
 
-    for pick in 0..model.paragraphs().size { take_step(edit site, edit model, :tag(:hours, pick)) }
-    check(site, model)
+    for edit site in world.sites {
+      for topic in Topic.all { site.add_topic(topic) }
+    }
 
-    for step in steps {
-      take_step(edit site, edit model, step)
-      check(site, model)
+    // Start with some responses and tags, so that most steps have something to act on.
+    for i, sent in letters { world.take_step(:libraries, :submit(Person.all[i], sent)) }
+    for i, sent in others { world.take_step(:buses, :submit(Person.all[i], sent)) }
+    for pick in 0..world.models[0].paragraphs().size {
+      world.take_step(:libraries, :tag(:hours, pick))
+    }
+
+    world.take_step(:buses, :tag(:hours, 0))
+    world.check()
+
+    for (consultation, step) in steps {
+      world.take_step(consultation, step)
+      world.check()
     }
   })
 }

@@ -41,13 +41,16 @@ test "later letters follow a division by paragraph, and don't undo it" {
   })
 }
 
-test "a supervisor's choice outlasts an edit, but not a different letter" {
+test "a supervisor's choice outlasts edits, but not a different letter" {
   with_consultation(() => {
     sue = add_staff("sue", "supervisor")
     (_, bo) = (respondent("ann", letter_of("a")), respondent("bo", letter_of("b")))
     expect ask(sue, "1/join", `{"groups":[2]}`).status() == 200
-    expect bo.put(own_response, submission("Bo", letter_of("b own"))).status() == 200
-    expect grouped() == "1 2"
+    for edited in ["b own", "b own more"] {
+      expect bo.put(own_response, submission("Bo", letter_of(edited))).status() == 200
+      expect grouped() == "1 2"
+    }
+
     expect bo.put(own_response, submission("Bo", letter_of("c"))).status() == 200
     expect grouped() == "1 | 2"
   })

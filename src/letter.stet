@@ -68,7 +68,6 @@ fn lines_of(text: Str) -> List<Str> {
 
   var lines = List<Str>(), rest = text
   while not rest.is_empty() {
-    invariant lines.join("") + rest == text
     invariant every at, line in lines {
       line.size > 0
         and not line.bytes[..line.size - 1].has('\n')

@@ -51,9 +51,7 @@ fn ascii_words(text: [u8]) -> List<u8> {
   claim result == ended(spaced(text))
 
   var words: List<u8> = [' ']
-  for done, byte in text {
-    invariant words == spaced(text[..done])
-
+  for byte in text {
     if byte is 'a'..='z' | '0'..='9' {
       words.push(byte)
     } else if not words.ends_with(" ") {

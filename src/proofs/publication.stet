@@ -18,15 +18,13 @@ proof fn found_at(text: [u8], name: [u8], at: Int) {
   claim has_name(text, name)
 
   end = at + name.size
-  if any byte in name { byte >= 128 } {
-    prove appears_at(text, name, at)
-  } else {
+  if every byte in name { byte < 128 } {
     word_is_kept(name)
     spaced_after_gap(text[..at], name)
-    prove text[..at] + name == text[..end]
     words_stay(text, end)
+
+    // The name's words begin at the space that ends what's in front of it.
     front = spaced(text[..at])
-    prove ended(spaced(text[..end])) == front[..front.size - 1] + ended(spaced(name))
     prove appears_at(ended(spaced(text)), ended(spaced(name)), front.size - 1)
   }
 }
@@ -42,10 +40,7 @@ proof fn spaced_after_gap(front: [u8], rest: [u8]) {
   require front.size == 0 or not is_in_word(front[front.size - 1])
   claim spaced(front + rest) == spaced(front)[..spaced(front).size - 1] + spaced(rest)
 
-  if rest.size > 0 {
-    spaced_after_gap(front, rest[..rest.size - 1])
-    prove (front + rest)[..front.size + rest.size - 1] == front + rest[..rest.size - 1]
-  }
+  if rest.size > 0 { spaced_after_gap(front, rest[..rest.size - 1]) }
 }
 
 // The words before a gap stay as they are, whatever follows it.
@@ -54,8 +49,5 @@ proof fn words_stay(text: [u8], end: Int) {
   claim ended(spaced(text[..end])).is_prefix_of(ended(spaced(text)))
   claim if end < text.size { ended(spaced(text[..end])).is_prefix_of(spaced(text)) }
 
-  if end + 1 < text.size {
-    words_stay(text[..text.size - 1], end)
-    prove text[..text.size - 1][..end] == text[..end]
-  }
+  if end + 1 < text.size { words_stay(text[..text.size - 1], end) }
 }

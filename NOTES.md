@@ -8,6 +8,10 @@
   as it was sent, with any signature. The public isn't shown an anonymous sender's paragraph that has
   their whole name as they gave it. Other details could identify them, and only the analyst who tags
   the paragraph can notice those.
+- **What may a hidden letter give away?** Two things. Its sender is counted, so the public can tell
+  that somebody unnamed sent a tagged paragraph, and anyone who guesses one word for word can have it
+  shown by sending it too. And paragraph ids are serial, so their gaps show how many paragraphs were
+  sent in between.
 - **When is an argument published?** As soon as it's tagged. There's no separate approval.
 - **Does a consultation close?** The spec gives no deadline, so none does.
 
@@ -28,15 +32,16 @@
 - Two texts are alike if the long paragraphs that they share make up half of the shorter one's long
   paragraphs, by size, or if they have just the same paragraphs. A long one has 40 bytes or more.
 - A letter is compared with each group's shared text, or with its only response. Of the groups that
-  are alike, it joins the one that it shares most with, then the one with the fewest paragraphs, then
-  the oldest. Lone responses that are like it join too, unless a supervisor placed them. If no group
-  is alike, it starts its own.
+  are alike, it joins the one that it shares most long text with, then most paragraphs, then the one
+  with the fewest paragraphs, then the oldest. Lone responses that are like it join too, unless a
+  supervisor placed them. If no group is alike, it starts its own.
 - A group's shared text is the paragraphs that two or more of its responses have. A response's other
   paragraphs are its additions.
 - A replacement stays in its group if it has the same paragraphs, or if a supervisor placed the old
   letter and the two are alike. Otherwise it's grouped afresh. The old letter isn't kept.
 - A division has to leave a response on each side.
 - A shared paragraph is shown in the wording of the earliest respondent whose copy the reader may see.
+  A replacement keeps its sender's place in that order.
 - A paragraph's tags go when nobody sends it any more, and don't return if it's sent again.
 - Withdrawing a last response also deletes the account, unless it's staff's. Withdrawal deletes rows,
   so it doesn't reach the database's backups or the random account ids in the server's log.

@@ -81,22 +81,52 @@ A response can have 100,000 bytes and 1,000 paragraphs. NOTES.md says how letter
 
 ## What's proved, checked and tested
 **Proved**, for every input:
-- The parts that a letter is cut into join up to exactly that letter.
+- A letter is cut at each paragraph break and nowhere else, and its parts join up to exactly that
+  letter.
+- No part of a confidential response is marked as public, and every part of a named one is. An
+  anonymous response's part is public exactly when it doesn't have the sender's name. A signature is
+  found anywhere in a paragraph, unless it runs on into an ASCII letter or digit, or the name is only
+  ASCII punctuation. Both are compared once case, spacing and accents have been evened out, and that
+  step is only tested.
+- A submission that succeeds has given the database its letter's parts, in order and with those
+  marks.
+- A write can only ask to change the content of its caller's own response, or to delete their own
+  account. A withdrawal that succeeds has run the step that erases that response. It has removed a
+  respondent's account exactly if it then found no other response. Deleting an account runs that
+  step for each response that was found.
 - Given how a letter compares with each group that was found, it joins one exactly when one is like
   it, and no group that's like it shares more. Short paragraphs in common aren't enough, unless the
   texts have just the same paragraphs. The only other groups that it brings along are those that were
   found to be a lone response that no supervisor placed. Finding and measuring the groups, and
   the threshold for being alike, are only tested.
-- No part of a confidential response is marked as public, and every part of a named one is. That
-  the views follow those marks is only tested.
 
-**Checked by the database** at every commit: a person has one response in a consultation, its stored
-parts join up to the text that was sent, and no paragraph or group outlasts its last sender.
+The proofs stop at the SQL. They can't see which rows a statement reads or changes, so the rules about
+rows are checked or tested.
 
-**Only tested:** the counts in a topic, who is shown names and text, finding a name in a paragraph,
-what a withdrawal erases, tags, regrouping and roles. The tests compare the server with a plain
-model, race requests, and inject crashes and lost connections. test/load.py runs two copies with 400
-respondents, and with the largest letters.
+**Checked by the database** at every commit:
+- An account has at most one response in a consultation, and every response has an account.
+- A response's parts join up to the text that was sent, and a paragraph can't go while anyone has it.
+- No paragraph or group outlasts its last sender, and no respondent's account outlasts their last
+  response.
+- Every part of a named response is marked as public, and none of a confidential one is. No public
+  part of an anonymous one has the sender's name, spelled just as it was given and set off by spaces
+  or line breaks. That last check skips a name that has no ASCII letter.
+
+**Checked on every call:** a topic has no more respondents than the consultation has people, and an
+argument has no more supporters than its topic has respondents.
+
+**Only tested:**
+- That each count is exact, that a withdrawal leaves other people's responses and tags alone, whose
+  wording is shown, tags, regrouping and roles. A plain model predicts the paragraphs, responses,
+  groups and topic views after each generated write, in two consultations.
+- That the views follow the marks, and hide names. Scenes are played twice, with different hidden
+  names, confidential words or signatures, and every route has to give outsiders the same replies.
+  That doesn't cover timing, or the two things that NOTES.md says a hidden letter gives away.
+- That a withdrawal leaves no other trace. Every table is compared before a sign-up and after its
+  withdrawal, except for one that holds the counters by which rules are checked.
+
+Other tests race requests, and inject crashes and lost connections. test/load.py runs two copies with
+400 respondents, and with the largest letters.
 
 A consultation's writes take turns, and a submission reads the groups that it may join. On a small
 machine, one took under 0.2 s beside a campaign of 20,000.

@@ -151,3 +151,11 @@ test "a withdrawal that races the loss of a staff role is done whole, or can be 
     }
   })
 }
+
+test "a withdrawal that's sent twice at once doesn't deadlock" {
+  with_consultation(() => {
+    (ann, since) = (respondent("ann", "Libraries."), checkpoint())
+    statuses = simulate(only: [], () => tasks.map_index(2, _ => ann.delete(own_response).status()))
+    expect statuses.sorted() == [204, 401] and not since.was_logged("deadlock")
+  })
+}

@@ -1,5 +1,5 @@
 import tasks
-import server/scenarios { anonymous, checkpoint }
+import server/scenarios { Reply, TestClient, anonymous, checkpoint }
 import ./scene {
   add_staff, add_topic, all_rows, letter_of, tag_path, give_role, count_of, is_stored, logged_in,
   login_of, own_response, respondent, signed_up, submission, with_consultation,
@@ -157,5 +157,31 @@ test "a withdrawal that's sent twice at once doesn't deadlock" {
     (ann, since) = (respondent("ann", "Libraries."), checkpoint())
     statuses = simulate(only: [], () => tasks.map_index(2, _ => ann.delete(own_response).status()))
     expect statuses.sorted() == [204, 401] and not since.was_logged("deadlock")
+  })
+}
+
+type Write = submit | submit_elsewhere | withdraw | leave | log_out | add_topic
+
+fn Write.send(self, client: TestClient) -> Reply {
+  match self {
+    :submit => client.put(own_response, submission("Ann", "Trams."))
+    :submit_elsewhere => client.put(other_response, submission("Ann", "Trams."))
+    :withdraw => client.delete(own_response)
+    :leave => client.delete("/account")
+    :log_out => client.post("/logout", "")
+    :add_topic => add_topic(client, "Hours")
+  }
+}
+
+// A deadlock would hold a consultation's turn for a second, so everyone in it would wait.
+test "no write deadlocks with its caller's withdrawal" {
+  set_time_limit(5m)
+  with_two_consultations(() => {
+    ann = if each(false, true) { add_staff("ann", "analyst") } else { signed_up("ann") }
+    expect ann.put(own_response, submission("Ann", "Libraries.")).status() == 201
+    writes = [each(Write.withdraw, Write.leave), each(Write.all)]
+    since = checkpoint()
+    statuses = simulate(only: [], () => tasks.map_index(2, i => writes[i].send(ann).status()))
+    expect statuses.all(status => status < 500) and not since.was_logged("deadlock")
   })
 }

@@ -1,10 +1,13 @@
 // Who is calling, and which rows they may reach. A statement can only name a table through one of
 // these functions.
+import backoff
 import error
 import json { Json }
 import sql { Row }
+import system
 import server/db { Tx }
 import server/http { IfSignedIn, SignedIn, Staff }
+import server/marks
 import server/members
 import server/row_ids
 import server/tables
@@ -180,13 +183,28 @@ pub fn take_turn(edit tx: Tx, consultation: Int) -> Turn {
   Turn { consultation: error.found(locked) }
 }
 
-// One person's writes take turns too, so that a withdrawal can tell whether it's their last. Take
-// this lock before any Turn, or two writes could wait for each other.
+// One person's writes take turns too, so that a withdrawal can tell whether it's their last.
 pub check Sender { pub readonly id: Text }
 
+// Call this first in a `sender_transaction`. It can't wait for the lock, because the library holds
+// the caller's account throughout each of their transactions, and whoever has the lock may be about
+// to remove that account.
 pub fn lock_sender(edit tx: Tx, me: SignedIn<Text>) -> Sender {
-  _ = tx.one<Text>("select pg_advisory_xact_lock(hashtextextended({me.id}, 0))::text")
+  is_locked = tx.one<Bool>("select pg_try_advisory_xact_lock(hashtextextended({me.id}, 0))")
+  if is_locked != some(true) { fail error.new(503, code: "sender_busy") }
   Sender { id: me.id }
+}
+
+// Runs `f` in a transaction. While its sender is busy, it waits outside one and tries again, for as
+// long as the request has.
+pub fn sender_transaction<R>(f: marks.Change<Tx, R, error.Error>) -> R {
+  backoff.retry(
+    () => db.transaction(f),
+    should_retry: e => e.code == "sender_busy",
+    max_attempts: system.no_limit,
+    first_delay: 10ms,
+    max_delay: 200ms,
+  )
 }
 
 pub fn editable_response(turn: Turn, me: Sender) -> sql.Writable<Responses, sql.Everyone> {

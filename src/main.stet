@@ -23,12 +23,12 @@ import ./withdrawals
 import ./submissions
 
 // A write asks for no response but its caller's, and has taken their lock first.
-claim before access.editable_response(_, sender) inside db.change {
+claim before access.editable_response(_, sender) inside db.transaction {
   any access.lock_sender(_, me) returned _ { me.id == sender.id }
 }
 
 // Nobody deletes another's account.
-claim before members.remove_account(_, id, _, _) inside db.change {
+claim before members.remove_account(_, id, _, _) inside db.transaction {
   any access.lock_sender(_, me) returned _ { me.id == id }
 }
 

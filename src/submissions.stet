@@ -22,7 +22,12 @@ pub fn add_routes(edit router: http.Router<Text>) {
   // JSON may spell a byte with six. A repeat is harmless, so no idempotency key is kept, since its
   // hash of the letter could outlast a withdrawal.
   router.with(http.Options { max_body: 7 * max_letter_bytes }, group => {
-    group.change("PUT /consultations/:consultation/response", submit, key: :ignored)
+    group.write(
+      "PUT /consultations/:consultation/response",
+      (me: SignedIn<Text>, consultation: Int, sent: Submission) => {
+        access.sender_transaction(tx => submit(me, edit tx, consultation, sent))
+      },
+    )
   })
 }
 
@@ -107,10 +112,10 @@ fn submit(me: SignedIn<Text>, edit tx: Tx, consultation: Int, sent: Submission) 
 
   claim if succeeds { Tx.insert_all<Parts, sql.Everyone, NewPart> returned _ }
 
+  sender = access.lock_sender(edit tx, me)
   drafts = drafts_of(sent)
   digest = sha256.sha256(sent.text)
 
-  sender = access.lock_sender(edit tx, me)
   turn = access.take_turn(edit tx, consultation)
   (response, parts) = (access.editable_response(turn, sender), access.editable_parts(turn, sender))
   earlier = tx.one<Membership>("select id as response_id, group_id, is_pinned from {response}")

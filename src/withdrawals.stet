@@ -11,8 +11,15 @@ import ./groups
 
 // No idempotency key is kept, since it would record who had withdrawn.
 pub fn add_routes(edit router: http.Router<Text>) {
-  router.change("DELETE /consultations/:consultation/response", withdraw, key: :ignored)
-  router.change("DELETE /account", leave, key: :ignored)
+  router.write(
+    "DELETE /consultations/:consultation/response",
+    (me: SignedIn<Text>, consultation: Int) => {
+      access.sender_transaction(tx => withdraw(me, edit tx, consultation))
+    },
+  )
+  router.write("DELETE /account", (me: SignedIn<Text>) => {
+    access.sender_transaction(tx => leave(me, edit tx))
+  })
 }
 
 fn withdraw(me: SignedIn<Text>, edit tx: Tx, consultation: Int) {
@@ -46,6 +53,11 @@ fn leave(me: SignedIn<Text>, edit tx: Tx) {
 
   permission = access.permission_to_leave(me)
   sender = access.lock_sender(edit tx, me)
+
+  // This waits for their other writes. One that they make as staff needs a Turn but no Sender, so
+  // it couldn't finish once this had that Turn.
+  members.end_sessions(edit tx, me.id, permission, database.accounts)
+
   consultations = consultations_answered(edit tx, me)
   for done, consultation in consultations {
     invariant every erased in consultations[..done] { erase_response(_, _, erased) returned _ }

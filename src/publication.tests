@@ -11,6 +11,19 @@ test "an anonymous sender's paragraph is kept back if it has their name" {
   }
 }
 
+test "a signature is kept back, though it isn't typed just as the name was" {
+  (name, signature) = each(
+    ("Zoë Smith-Jones", "Zoë Smith Jones"),
+    ("Ayşe Işık", "AYŞE IŞIK"),
+    ("Γιώργος Παπάς", "ΓΙΩΡΓΟΣ ΠΑΠΑΣ"),
+    ("Jose Garcia", "José García"),
+    ("山田太郎", "山田\u{3000}太郎"),
+    ("王伟", "我是王\n伟。"),
+    ("Ann Smith", "annsmith@example.com"),
+  )
+  expect not is_public(:anonymous, name, "Keep it open.\n{signature}")
+}
+
 expect is_public(:anonymous, "Al", "I also object.")
 expect is_public(:anonymous, "Ann Smith", "Smith Street needs a bus.")
 expect is_public(:anonymous, "-", "Keep it open - please.")

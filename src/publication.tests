@@ -39,3 +39,53 @@ test "a signature is found in text as it was typed" (
   signature = each(copy name, name.upper_ascii(), name.replace(" ", "\r\n\t"))
   expect not is_public(:anonymous, name, "{before}\n{signature}{each(" ", ".", ",")}{after}")
 }
+
+// Each row is one letter, in the ways that a name's owner might type it.
+table Letter | forms: List<Text> {
+  e          | ["e", "E", "é", "É", "e\u{301}", "ễ", "ｅ"]
+  i          | ["i", "I", "ı", "İ", "í"]
+  o          | ["o", "ø", "Ø", "ö"]
+  sharp_s    | ["ß", "ss", "SS"]
+  omega      | ["ω", "ώ", "Ω"]
+  sigma      | ["σ", "ς", "Σ"]
+  yo         | ["ё", "е", "Ё"]
+  meem       | ["م", "مُ"]
+  wang       | ["王"]
+  kim        | ["김", "\u{1100}\u{1175}\u{11b7}"]
+  ka         | ["カ", "ｶ"]
+  ko_kai     | ["ก"]
+}
+
+const gaps: List<Text> = [
+  "",
+  " ",
+  "\u{3000}",
+  "\r\n",
+  "\n> ",
+  "-",
+  "‑",
+  "-\n",
+  ". ",
+  "'",
+  "ʼ",
+  "・",
+  "\u{200b}",
+]
+
+type Pick = Int where 0 <= it < 100
+data Typing { form: Pick, gap: Pick }
+
+fn Typing.of(self, letter: Letter) -> Text {
+  letter.forms[@form % letter.forms.size] + gaps[@gap % gaps.size]
+}
+
+// A letter of a name, as it was given and as it was signed.
+data Typed { letter: Letter, given: Typing, signed: Typing }
+
+test "a signature is kept back if it has the name's letters" (first: Typed, rest: List<Typed>) {
+  letters = [first] + rest
+  name = letters.map(typed => typed.given.of(typed.letter)).join("")
+  signature = letters.map(typed => typed.signed.of(typed.letter)).join("")
+  (before, after) = each(("", ""), ("Yours,\n", " (a reader)"), ("我是", "。"), ("私は", "です"))
+  expect not is_public(:anonymous, name, "{before}{signature}{after}")
+}

@@ -105,3 +105,18 @@ pub fn normalized(part: Str) -> Text {
 
   unicode.name_key(unicode.words(plain).join(" "))
 }
+
+// Whether a character is part of a word, and if so, whether its script puts spaces between words.
+pub type Kind = spaced | unspaced | other
+
+pub fn kind_of(c: Char) -> Kind {
+  is_in_word =
+    unicode.is_letter(c) or unicode.is_digit(c) or unicode.category(c).label.starts_with("M")
+  if not is_in_word { return :other }
+  if c == 'ー' { return :unspaced }  // Both kana have this, so Unicode gives it no script.
+  match unicode.script(c) {
+    :han | :hiragana | :katakana | :bopomofo | :hangul => :unspaced
+    :thai | :lao | :khmer | :myanmar | :tibetan => :unspaced
+    else => :spaced
+  }
+}

@@ -3,6 +3,8 @@ part proofs/publication
 
 import json { Json }
 import sql { Row }
+import text_search
+import unicode
 import ./letter
 
 pub type Publication = named | anonymous | confidential
@@ -15,7 +17,9 @@ pub fn is_public(publication: Publication, name: Str, part: Str) -> Bool {
   spec sender = letter.normalized(name)
   claim if publication is :confidential { not result }
   claim if publication is :named { result }
-  claim if publication is :anonymous { result == not has_name(text, sender) }
+  claim if publication is :anonymous {
+    result == not (has_name(text, sender) or has_letters_of(bare_words(text), bare_words(sender)))
+  }
 
   // Nobody who asked for anonymity is published with their signature, wherever it is.
   claim every at: Int {
@@ -26,9 +30,69 @@ pub fn is_public(publication: Publication, name: Str, part: Str) -> Bool {
     :named => true
 
     // People sign a form letter even so.
-    :anonymous => not mentions(letter.normalized(part), letter.normalized(name))
+    :anonymous => not is_signed(letter.normalized(part), letter.normalized(name))
     :confidential => false
   }
+}
+
+// The first way also finds a name that has an ending, as in "Müllers". The second finds one that
+// was typed differently.
+inline fn is_signed(text: Str, name: Str) -> Bool {
+  mentions(text, name) or spells_out(bare_words(text), bare_words(name).join(""))
+}
+
+// A text's words, without accents or punctuation. Where a script has no spaces, a name can begin
+// anywhere, so each of its characters is a word.
+fn bare_words(text: Str) -> List<Text> {
+  var apart = ""
+  for c in text_search.fold(unicode.nfkc(text)).chars {
+    match letter.kind_of(c) {
+      :spaced => apart.push_char(c)
+      :unspaced => apart.add(" {c} ")
+      :other => apart.push(' ')
+    }
+  }
+
+  apart.words().map(word => copy word)
+}
+
+// Whether some words in a row have just these letters, wherever the gaps fall.
+fn spells_out(words: [Text], letters: Str) -> Bool {
+  claim result
+    == (letters != "" and any from in 0..words.size { begins_with(words[from..], letters) })
+
+  if letters.is_empty() { return false }
+  for from in 0..words.size {
+    if first_words_are(words[from..], letters) { return true }
+  }
+
+  false
+}
+
+fn first_words_are(words: [Text], letters: Str) -> Bool {
+  claim result == begins_with(words, letters)
+
+  var rest = letters
+  for done, word in words {
+    invariant words[..done].join("") + rest == letters
+
+    invariant every count in 0..done { words[..count].join("") != letters }
+
+    if rest.is_empty() { return true }
+    if not rest.starts_with(word) {
+      prove every count in done + 1..=words.size { words[..count].join("") != letters } by {
+        prove words[..count] == words[..done] + [word] + words[done + 1..count]
+        prove words[..count].join("")
+          == words[..done].join("") + word + words[done + 1..count].join("")
+      }
+
+      return false
+    }
+
+    rest = rest[word.size..]
+  }
+
+  rest.is_empty()
 }
 
 // An ASCII name has to be whole words, so that "Al" isn't found in "also". Any other may be in a
@@ -80,6 +144,14 @@ spec fn is_signed_at(text: [u8], name: [u8], at: Int) -> Bool {
 spec fn has_name(text: [u8], name: [u8]) -> Bool {
   if any byte in name { byte >= 128 } { return text.contains(name) }
   spaced(name) != [' '] and ended(spaced(text)).contains(ended(spaced(name)))
+}
+
+spec fn has_letters_of(words: [Text], name: [Text]) -> Bool {
+  name.join("") != "" and any from in 0..words.size { begins_with(words[from..], name.join("")) }
+}
+
+spec fn begins_with(words: [Text], letters: Str) -> Bool {
+  any count in 0..=words.size { words[..count].join("") == letters }
 }
 
 spec fn is_in_word(byte: u8) -> Bool { 'a' <= byte <= 'z' or '0' <= byte <= '9' }

@@ -26,6 +26,9 @@ test "a signature is kept back, though it isn't typed just as the name was" {
 
 expect is_public(:anonymous, "Al", "I also object.")
 expect is_public(:anonymous, "Ann Smith", "Smith Street needs a bus.")
+expect is_public(:anonymous, "Ann Smith", "Joann Smithson wrote about it.")
+expect is_public(:anonymous, "राम", "पानी गरम है")
+expect not is_public(:anonymous, "Hans Müller", "Das ist Hans Müllers Meinung.")
 expect is_public(:anonymous, "-", "Keep it open - please.")
 expect is_public(:anonymous, "-", "Не закрывайте её.")
 

@@ -29,3 +29,24 @@ test "each run of lines with words is one part" (lines: List<Line>) {
   expect parts.size == max(runs, 1)
   expect runs == 0 or parts.all(part => not is_blank(part))
 }
+
+const invisible: List<Char> = [
+  '\u{ad}', '\u{200b}', '\u{200c}', '\u{200f}', '\u{2060}', '\u{3164}', '\u{fe0f}', '\u{feff}',
+]
+
+type Pick = Int where 0 <= it < 1_000
+
+test "invisible characters don't change a letter's paragraphs, wherever they are" (
+  lines: List<Line>,
+  added: List<(Pick, Pick)>,
+) {
+  letter = lines.map(line => line.text()).join("")
+  var chars = letter.char_list()
+  for (at, which) in added {
+    chars.insert(at % (chars.size + 1), invisible[which % invisible.size])
+  }
+
+  pasted = chars.map(c => "{c}").join("")
+  expect cut(pasted).map(part => normalized(part)) == cut(letter).map(part => normalized(part))
+  expect is_blank(pasted) == is_blank(letter)
+}

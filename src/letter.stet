@@ -85,9 +85,14 @@ fn lines_of(text: Str) -> List<Str> {
 pub fn rebuild(parts: [Text]) -> Text { parts.join("") }
 
 pub fn is_blank(text: Str) -> Bool {
-  claim result == every c in text.chars { c.is_space() }
+  claim result == every c in text.chars { c.is_space() or unicode.is_default_ignorable(c) }
 
-  text.chars.all(c => c.is_space())
+  text.chars.all(c => c.is_space() or unicode.is_default_ignorable(c))
+}
+
+// A part as it's shown on its own, without the blank lines around it.
+pub fn quoted(part: Str) -> Text {
+  copy unicode.trim(lines_of(part).filter(line => not is_blank(line)).join(""))
 }
 
 // Two parts are the same paragraph if this is equal. It leaves out what mail programs and word

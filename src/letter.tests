@@ -8,6 +8,8 @@ expect normalized("\u{feff}cafe\u{301}") == normalized("café")
 expect normalized("Close it.") != normalized("Close it?")
 expect normalized("10² homes") != normalized("102 homes")
 
+expect quoted("\u{feff}\n  Keep it\r\nopen ❤\u{fe0f}\n\u{200b}\n") == "Keep it\r\nopen ❤\u{fe0f}"
+
 type Line = words | indented | empty | spaces
 
 table Line.text(self) -> Str {

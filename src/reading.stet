@@ -2,7 +2,6 @@
 import error
 import json { Json }
 import sql { Row }
-import unicode
 import server/db { Page, Tx }
 import server/http
 import server/owned
@@ -53,7 +52,7 @@ fn show_shared_text(
     from {groups.tallies(consultation, [group])} tally where senders > 1
     """
   var page = tx.page<SharedParagraph>(rows, "mean_position, paragraph", paging.page())
-  for edit item in page.items { item.text = copy unicode.trim(item.text) }
+  for edit item in page.items { item.text = letter.quoted(item.text) }
   page
 }
 
@@ -90,7 +89,7 @@ fn separate(response: Received, parts: [Part]) -> Separated {
     if part.is_shared {
       shared.push(part.paragraph_id)
     } else {
-      additions.push(Addition { paragraph: part.paragraph_id, text: unicode.trim(part.text) })
+      additions.push(Addition { paragraph: part.paragraph_id, text: letter.quoted(part.text) })
     }
   }
 

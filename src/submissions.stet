@@ -3,6 +3,7 @@ import error
 import json { Json }
 import sha256
 import sql { Row }
+import unicode
 import server/db { Tx }
 import server/http { SignedIn }
 import server/row
@@ -54,7 +55,7 @@ fn show(me: SignedIn<Text>, edit tx: Tx, consultation: Int) -> OwnResponse {
 }
 
 type Name = Text
-  where not letter.is_blank(it) and it.char_count() <= 200, "must be 1 to 200 characters"
+  where unicode.trim(it) != "" and it.char_count() <= 200, "must be 1 to 200 characters"
 
 type Letter = Text
   where not letter.is_blank(it) and it.size <= max_letter_bytes, "must be 1 to 100,000 bytes"

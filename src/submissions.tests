@@ -51,6 +51,7 @@ test "a refused submission leaves the earlier one" {
     ann = respondent("ann", "First.")
     for body in [
       submission("Ann", " \n\u{a0}\n"),
+      submission("Ann", "\u{200b}"),
       submission(" ", "Second."),
       submission("Ann", "Second.", "secret"),
       submission("Ann", "Sec\0ond."),

@@ -45,12 +45,12 @@ fn list_paragraphs(
     where not ({filter.untagged} and exists (select 1 from {tags} where paragraph_id = sent.id))
     """
   var page = tx.page<Paragraph>(rows, "senders desc, id desc", paging.page())
-  for edit item in page.items { item.text = copy unicode.trim(item.text) }
+  for edit item in page.items { item.text = letter.quoted(item.text) }
   page
 }
 
 type TopicName = Text
-  where not letter.is_blank(it) and it.char_count() <= 200, "must be 1 to 200 characters"
+  where unicode.trim(it) != "" and it.char_count() <= 200, "must be 1 to 200 characters"
 
 data NewTopic is Json { name: TopicName }
 data Topic is Json, Row { id: Id<Topics>, name: Text }

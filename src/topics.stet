@@ -4,13 +4,13 @@
 import error
 import json { Json }
 import sql { Row }
-import unicode
 import server/db { Page, Tx }
 import server/http
 import server/owned
 import server/verbs { Verbs }
 import ./access { Reader, Supporter }
 import ./consultations
+import ./letter
 
 pub fn add_routes(edit router: http.Router<Text>) {
   router.query("GET /consultations/:consultation/topics", list)
@@ -76,7 +76,7 @@ fn show(reader: Reader, edit tx: Tx, consultation: Int, topic: Int, paging: Pagi
   page = tx.page<Quoted>(rows, "supporters desc, paragraph desc", paging.page())
   items = page.items.map(quoted => Argument {
     paragraph: quoted.paragraph,
-    text: unicode.trim(quoted.text),
+    text: letter.quoted(quoted.text),
     supporters: quoted.supporters,
     named: names(edit tx, quoted.paragraph, db.PageRequest { limit: 20 }),
   })

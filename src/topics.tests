@@ -117,3 +117,16 @@ test "a long list of supporters goes on in another page" {
     expect rest.json_at("items") == `["person20"]`
   })
 }
+
+test "the earliest respondent can't turn around the words that others support" {
+  with_consultation(() => {
+    early = respondent("early", "No comment.")
+    _ = respondent("bo", "Open 12 more.")
+    _ = tag_everything()
+
+    // On a screen, this says 21.
+    expect early.put(own_response, submission("Early", "Open \u{202e}12\u{202c} more.")).status()
+      == 200
+    expect anonymous().get(view).text_at("arguments.items.0.text") == "Open 12 more."
+  })
+}

@@ -130,3 +130,28 @@ test "the earliest respondent can't turn around the words that others support" {
     expect anonymous().get(view).text_at("arguments.items.0.text") == "Open 12 more."
   })
 }
+
+// These are all of Unicode's Bidi_Control characters.
+const direction_controls: Str =
+  "\u{61c}\u{200e}\u{200f}\u{202a}\u{202b}\u{202c}\u{202d}\u{202e}\u{2066}\u{2067}\u{2068}\u{2069}"
+
+test "no view of a shared paragraph has a sender's direction controls, and their letter does" {
+  with_consultation(() => {
+    words = "Open 12 more libraries."
+    text = words.char_list().map(c => "{direction_controls}{c}").join("")
+    early = respondent("early", text)
+    _ = respondent("bo", words)
+    al = tag_everything()
+    for (reader, path, field) in [
+      (anonymous(), view, "arguments.items.0.text"),
+      (al, view, "arguments.items.0.text"),
+      (al, "/consultations/1/paragraphs", "items.0.text"),
+      (al, "/consultations/1/groups/1/text", "items.0.text"),
+    ] {
+      expect reader.get(path).text_at(field) == words
+    }
+
+    expect early.get(own_response).text_at("text") == text
+    expect al.get("/consultations/1/responses/1").text_at("text") == text
+  })
+}

@@ -90,9 +90,15 @@ pub fn is_blank(text: Str) -> Bool {
   text.chars.all(c => c.is_space() or unicode.is_default_ignorable(c))
 }
 
-// A part as it's shown on its own, without the blank lines around it.
+// A part as it's shown on its own, without the blank lines around it. One sender's copy stands for
+// everyone's, so it loses any controls that would put its characters in another order on a screen.
 pub fn quoted(part: Str) -> Text {
-  copy unicode.trim(lines_of(part).filter(line => not is_blank(line)).join(""))
+  lines = lines_of(part).filter(line => not is_blank(line)).join("")
+  copy unicode.trim(unicode.split_where(lines, is_direction_control).join(""))
+}
+
+fn is_direction_control(c: Char) -> Bool {
+  c is '\u{61c}' | '\u{200e}' | '\u{200f}' | '\u{202a}'..='\u{202e}' | '\u{2066}'..='\u{2069}'
 }
 
 // Two parts are the same paragraph if this is equal. It leaves out what mail programs and word

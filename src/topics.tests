@@ -155,3 +155,19 @@ test "no view of a shared paragraph has a sender's direction controls, and their
     expect al.get("/consultations/1/responses/1").text_at("text") == text
   })
 }
+
+test "a tag covers a copy that has other quotation marks, or is wrapped in another place" {
+  with_consultation(() => {
+    (first, second) = each(
+      (`Das "Lesecafé" muss bleiben.`, "Das „Lesecafé“ muss bleiben."),
+      (`Gardez le "café"!`, "Gardez le «\u{a0}café\u{a0}»\u{a0}!"),
+      ("It's well-used.", "It's well-\r\nused."),
+      ("我们要求图书馆在晚上继续开放。", "我们要求图书馆\n在晚上继续开放。"),
+      ("Kütüphane açık kalsın.", "KÜTÜPHANE AÇIK KALSIN."),
+    )
+    _ = respondent("ann", first)
+    _ = tag_everything()
+    _ = respondent("bo", second)
+    expect anonymous().get(view).int_at("respondents") == 2
+  })
+}

@@ -3,9 +3,9 @@
 // Shorter paragraphs are mostly greetings and sign-offs, which unrelated letters share.
 const min_telling_bytes = 40
 
-// How much a paragraph, in its normalized form, says about where a letter came from.
-pub fn weight_of(paragraph: Str) -> Size {
-  if paragraph.size >= min_telling_bytes { paragraph.size } else { 0 }
+// How much the paragraph that has this key says about where a letter came from.
+pub fn weight_of(key: Str) -> Size {
+  if key.size >= min_telling_bytes { key.size } else { 0 }
 }
 
 // A number of distinct paragraphs, and their total weight.

@@ -103,7 +103,35 @@ fn is_direction_control(c: Char) -> Bool {
 
 // Two parts are the same paragraph if this is equal. It leaves out what mail programs and word
 // processors change as a text is pasted: wrapping, spacing, case, the style of quotation marks and
-// invisible characters.
+// invisible characters. A space only counts where two words would run together without it.
+pub fn key_of(part: Str) -> Text {
+  var key = "", ends_in_word = false
+  for word in normalized(part).words() {
+    var is_after_word = ends_in_word
+    for typed in word.chars {
+      c = plain_form(typed)
+      if c == '\u{307}' and key.ends_with("i") { continue }  // This dot is left from a Turkish İ.
+      ends_in_word = kind_of(c) is :spaced
+      if is_after_word and ends_in_word { key.push(' ') }
+      is_after_word = false
+      key.push_char(c)
+    }
+  }
+
+  key
+}
+
+fn plain_form(c: Char) -> Char {
+  match c {
+    '‚' | '‛' | '‹' | '›' | 'ʼ' | '\u{ff07}' => '\''
+    '„' | '\u{201f}' | '«' | '»' | '「' | '」' | '『' | '』' | '\u{301d}' | '\u{301e}' | '\u{301f}'
+      | '\u{ff02}' => '"'
+    'ı' => 'i'  // In Turkish, its capital is I.
+    else => c
+  }
+}
+
+// The text in lower case, with single spaces, no curly quotation marks and nothing invisible.
 pub fn normalized(part: Str) -> Text {
   var plain = ""
   for c in part.chars {

@@ -8,6 +8,9 @@ expect normalized("\u{feff}cafe\u{301}") == normalized("café")
 expect normalized("Close it.") != normalized("Close it?")
 expect normalized("10² homes") != normalized("102 homes")
 
+expect key_of("Now  here,\nat 5 o’clock.") == "now here,at 5 o'clock."
+expect key_of("resume") != key_of("résumé")
+
 expect quoted("\u{feff}\n  Keep it\r\nopen ❤\u{fe0f}\n\u{200b}\n") == "Keep it\r\nopen ❤\u{fe0f}"
 
 type Line = words | indented | empty | spaces

@@ -66,8 +66,9 @@ fn distinct(paragraphs: [Text]) -> List<Text> { Set.of(paragraphs).keys() }
 
 fn common(one: [Text], other: [Text]) -> List<Text> { distinct(one).filter(p => other.has(p)) }
 
+// A space beside punctuation isn't counted.
 fn weight(paragraphs: [Text]) -> Int {
-  distinct(paragraphs).filter(p => p.size >= 40).sum(p => p.size)
+  distinct(paragraphs).map(p => p.replace(", ", ",").size).filter(size => size >= 40).sum()
 }
 
 fn are_same(one: [Text], other: [Text]) -> Bool { Set.of(one) == Set.of(other) }

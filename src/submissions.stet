@@ -72,7 +72,7 @@ fn drafts_of(sent: Submission) -> List<Draft> {
   claim if succeeds {
     result.size == texts.size and every at, draft in result {
       draft.text == texts[at]
-        and draft.fingerprint == sha256.sha256(letter.normalized(texts[at]))
+        and draft.fingerprint == sha256.sha256(letter.key_of(texts[at]))
         and draft.is_public == publication.is_public(sent.publication, sent.name, texts[at])
     }
   }
@@ -83,11 +83,11 @@ fn drafts_of(sent: Submission) -> List<Draft> {
   }
 
   parts.map(text => {
-    normalized = letter.normalized(text)
+    key = letter.key_of(text)
     Draft {
       text,
-      fingerprint: sha256.sha256(normalized),
-      weight: grouping.weight_of(normalized),
+      fingerprint: sha256.sha256(key),
+      weight: grouping.weight_of(key),
       is_public: publication.is_public(sent.publication, sent.name, text),
     }
   })

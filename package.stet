@@ -11,3 +11,7 @@ limits src/main.stet
 
   // Tagging and regrouping can't get at what anyone sent, since writing that takes a Sender.
   only src/submissions, src/withdrawals may use src/access.lock_sender
+
+  // These read hidden names and change anyone's parts, so they're only for the server's start.
+  only src/rereading may use src/access.public_anonymous_parts, src/access.keep_back, src/access.samples, src/access.merge_paragraphs
+  only src/main may use src/rereading.catch_up

@@ -255,3 +255,49 @@ pub fn editable_tags(_: Analyst, turn: Turn) -> sql.Writable<Tags, sql.Everyone>
 pub fn editable_consultations(_: Supervisor) -> sql.Writable<Consultations, sql.Everyone> {
   Consultations.rows()
 }
+
+// ## Rereading stored letters, which no route may do (see package.stet)
+
+pub fn clear_staleness(turn: Turn) -> sql.Statement {
+  "update {Consultations.rows()} set is_stale = false where id = {turn.consultation} and is_stale"
+}
+
+pub data PublicPart is Row { response_id: Int, position: Int, name: Text, text: Text }
+
+pub fn public_anonymous_parts(turn: Turn) -> sql.Rows<PublicPart> {
+  """
+    select response_id, position, name, text
+    from {Parts.rows()} join {Responses.rows()} on response.id = part.response_id
+    where consultation_id = {turn.consultation} and publication = 'anonymous' and is_public
+    """
+}
+
+pub fn keep_back(_: Turn, part: PublicPart) -> sql.Statement {
+  """
+    update {Parts.rows()} set is_public = false
+    where response_id = {part.response_id} and position = {part.position}
+    """
+}
+
+// A paragraph's id, and somebody's copy of it.
+pub data Sample is Row { id: Int, text: Text }
+
+pub fn samples(turn: Turn) -> sql.Rows<Sample> {
+  """
+    select id, (select text from {Parts.rows()} where paragraph_id = paragraph.id limit 1) as text
+    from {editable_paragraphs(turn)}
+    """
+}
+
+// Removes a paragraph, and gives its senders and its tags to another.
+pub fn merge_paragraphs(edit tx: Tx, turn: Turn, from: Int, into: Int) {
+  tx.execute("update {Parts.rows()} set paragraph_id = {into} where paragraph_id = {from}")
+  for topic in tx.all<Int>("select topic_id from {Tags.rows()} where paragraph_id = {from}") {
+    tx.execute("""
+      insert into {Tags.rows()} (consultation_id, topic_id, paragraph_id)
+      values ({turn.consultation}, {topic}, {into}) on conflict do nothing
+      """)
+  }
+
+  tx.execute("delete from {editable_paragraphs(turn)} where id = {from}")
+}

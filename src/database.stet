@@ -143,5 +143,14 @@ pub Migrations is db.Schema {
         or not exists (select 1 from st_member where id = old.member_id and role = 0)
         """,
     ),
+
+    // See rereading.stet. An older build would store stale fingerprints, and publish signatures.
+    db.step(
+      "mark_stale_consultations",
+      """
+        alter table consultation add column is_stale boolean not null default true;
+        alter table consultation alter column is_stale set default false
+        """,
+    ).block_rollback(),
   ]
 }

@@ -19,6 +19,7 @@ import ./topics
 import ./tagging
 import ./regrouping
 import ./reading
+import ./rereading
 import ./withdrawals
 import ./submissions
 
@@ -55,6 +56,7 @@ pub fn main() {
   opened.migrate<database.Migrations>()
   with Db = opened {
     members.add_admin_from_env("ADMIN_EMAIL", "ADMIN_PASSWORD", database.accounts, Role.admin.rank)
+    rereading.catch_up()
   }
 
   cores.each(config.core_count(port), _ => {

@@ -1,0 +1,61 @@
+import sql
+import server/db { Schema }
+import server/scenarios { anonymous, kill, start }
+import server/test_db
+import ./database
+import ./main
+import ./scene { count_of, logged_in, respondent }
+
+with scenarios
+
+// What a build from before `mark_stale_consultations` stored. Ann and Bo sent the same paragraph
+// with other quotation marks, and Zoë signed each of her 120, which take several pages.
+const old_rows: Sql = """
+  do $$ begin
+  create table sent (person bigint, position int, text text);
+  insert into sent values (1, 0, 'Keep the "café", please.'), (2, 0, 'Keep the «café», please.');
+  insert into sent select 3, n, 'Point ' || n || ' of Zoë Smith Jones.' from generate_series(0, 119) n;
+  insert into sent values (3, 120, 'Open late, please.');
+  insert into consultation (title) values ('Libraries');
+  insert into st_member (id, name, stamp) select 'm' || n, n, '' from generate_series(1, 3) n;
+  insert into letter_group (consultation_id) values (1), (1), (1);
+  insert into response (consultation_id, member_id, name, publication, digest, group_id, is_pinned)
+  select 1, 'm' || person, (array['Ann', 'Bo', 'Zoë Smith-Jones'])[person],
+    case when person = 3 then 'anonymous' else 'named' end,
+    sha256(convert_to(string_agg(text, '' order by position), 'UTF8')), person, false
+  from sent group by person order by person;
+  insert into paragraph (consultation_id, fingerprint, weight)
+  select 1, sha256(convert_to(lower(text), 'UTF8')), 0 from sent order by person, position;
+  insert into part select person, position, id, text, true
+  from sent join paragraph on fingerprint = sha256(convert_to(lower(text), 'UTF8'));
+  insert into topic (consultation_id, name, name_key) values (1, 'Café', 'café'), (1, 'Hours', 'hours');
+  insert into tag select 1, 2, id from paragraph where id > 2;
+  insert into tag values (1, 1, 2);
+  drop table sent;
+  end $$
+  """
+
+test "letters from an older build get today's marks and paragraphs, and keep their tags" {
+  settings: [Str] = ["ADMIN_EMAIL=admin@example.com", "ADMIN_PASSWORD=a long password"]
+  old_steps = database.Migrations.steps[..13]
+  test_db.run(main.main, old_steps, settings: settings, inserts: [old_rows], () => {
+    _ = respondent("Cy", "Keep the „café“, please.\n\nOpen late, please.")
+    for _ in 0..2 {
+      cafe = anonymous().get("/consultations/1/topics/1")
+      expect cafe.int_at("arguments.items.size") == 1
+      expect cafe.json_at("arguments.items.0.named.items") == `["Ann","Bo","Cy"]`
+
+      hours = anonymous().get("/consultations/1/topics/2")
+      expect hours.int_at("arguments.items.size") == 1 and not hours.contains("Smith")
+      expect hours.int_at("arguments.items.0.supporters") == 2
+      kill()
+      start([])
+    }
+
+    admin = logged_in("admin")
+    expect admin.get("/consultations/1/responses/2").text_at("text") == "Keep the «café», please."
+    expect admin.post("/consultations", `{"title":"Buses"}`).status() == 201
+    expect count_of("select count(*) from tag") == 122
+    expect count_of("select count(*) from consultation where is_stale") == 0
+  })
+}

@@ -6,12 +6,23 @@
   counts twice, and a refused sign-up shows that an address has an account.
 - **Anonymous to whom?** To everyone, including analysts and supervisors. But staff read each letter
   as it was sent, with any signature. The public isn't shown an anonymous sender's paragraph that has
-  their whole name as they gave it. Other details could identify them, and only the analyst who tags
-  the paragraph can notice those.
+  their whole name, in the order that they gave it. If Ann Smith signs as "Ann", "A. Smith" or
+  "Smith, Ann", or gives her address, only the analyst who tags the paragraph can notice. Keeping
+  back any word of a name would be safer, but would hide much of what a May or a Green writes.
 - **What may a hidden letter give away?** Two things. Its sender is counted, so the public can tell
   that somebody unnamed sent a tagged paragraph, and anyone who guesses one word for word can have it
   shown by sending it too. And paragraph ids are serial, so their gaps show how many paragraphs were
   sent in between.
+- **Does a single line break end a paragraph?** No, since mail is wrapped that way. So a form letter
+  that's pasted without its blank lines is one new paragraph, and its sender isn't counted in the
+  campaign's topics until an analyst tags that too. Only a line feed ends a line, and not a lone
+  carriage return or Unicode's line and paragraph separators.
+- **Should a join hold for later letters?** It only does through the group's shared text. If a
+  supervisor joins two lone letters that share nothing, a later copy of either starts its own group.
+- **Is quoted text part of a campaign?** Yes. Two letters that quote the same long question and answer
+  "Yes" and "No" are grouped together until a supervisor divides them. Topic counts aren't affected.
+- **Should the public views be rate-limited?** They aren't, and they count afresh at each call. With
+  23,000 responses and 24 topics, 40 calls at once to the list of topics delayed others by a second.
 - **When is an argument published?** As soon as it's tagged. There's no separate approval.
 - **Does a consultation close?** The spec gives no deadline, so none does.
 
@@ -22,15 +33,21 @@
    the public isn't shown my words either.
 4. When I withdraw, my identity and the text that only I sent are gone.
 5. Nobody else's withdrawal or replacement changes my response, or the tags on my paragraphs.
-6. A paragraph that's tagged once is tagged for everyone who sent it, or sends it later.
+6. A paragraph that's tagged once is tagged for everyone who sent it, or sends it later, for as long
+   as anyone's response has it.
 7. Only I can replace or withdraw my response, only staff can tag, and only a supervisor can regroup.
 
 ## Other rules
-- Blank lines separate paragraphs. Two are the same if they differ only in wrapping, spacing, case,
-  the style of quotation marks, invisible characters or how an accent was typed.
+- Blank lines separate paragraphs, and a line is blank if it has nothing visible. Two paragraphs are
+  the same if they differ only in wrapping, spacing, case, the style of quotation marks, invisible
+  characters or how an accent was typed. "Now here" isn't "nowhere", and single quotation marks
+  aren't double ones.
+- A name is found whatever its case, accents, spaces and punctuation. That can keep back a paragraph
+  that isn't signed, as when Asa writes "as a".
 - An argument is one tagged paragraph. A reworded paragraph is another argument.
 - Two texts are alike if the long paragraphs that they share make up half of the shorter one's long
-  paragraphs, by size, or if they have just the same paragraphs. A long one has 40 bytes or more.
+  paragraphs, by size, or if they have just the same paragraphs. A long one has 40 bytes or more, not
+  counting spaces beside punctuation.
 - A letter is compared with each group's shared text, or with its only response. Of the groups that
   are alike, it joins the one that it shares most long text with, then most paragraphs, then the one
   with the fewest paragraphs, then the oldest. Lone responses that are like it join too, unless a
@@ -41,7 +58,10 @@
   letter and the two are alike. Otherwise it's grouped afresh. The old letter isn't kept.
 - A division has to leave a response on each side.
 - A shared paragraph is shown in the wording of the earliest respondent whose copy the reader may see.
-  A replacement keeps its sender's place in that order.
+  A replacement keeps its sender's place in that order. Controls for the direction of text are left
+  out of any paragraph that's shown apart from its letter.
+- When an upgrade changes these rules, stored letters get the new ones for signatures and for which
+  paragraphs are the same. They keep their cuts and their groups.
 - A paragraph's tags go when nobody sends it any more, and don't return if it's sent again.
 - Withdrawing a last response also deletes the account, unless it's staff's. Withdrawal deletes rows,
   so it doesn't reach the database's backups or the random account ids in the server's log.

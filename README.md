@@ -15,7 +15,8 @@ production to out/.
 
 That serves http://127.0.0.1:8080 on a development database. To use your own, set `DATABASE_URL` and
 run the program directly. `HOST` and `PORT` say where it listens, and `HOSTS` lists the names that it
-answers to. Several copies can share a database. In another shell:
+answers to. Several copies can share a database. To upgrade, stop the older copies first, since a
+new one may bring the stored letters up to date as it starts. In another shell:
 
     api() { curl -s -X "$2" "127.0.0.1:8080$3" -H "Authorization: Bearer $1" ${4:+--json "$4"}; echo; }
     token() { curl -s "127.0.0.1:8080$1" --json "{\"email\":\"$2\",\"password\":\"a long password\"}" | sed 's/.*"token":"\([^"]*\)".*/\1/'; }
@@ -81,16 +82,16 @@ A response can have 100,000 bytes and 1,000 paragraphs. NOTES.md says how letter
 
 ## What's proved, checked and tested
 **Proved**, for every input:
-- A letter is cut at each paragraph break and nowhere else, and its parts join up to exactly that
-  letter.
+- A letter is cut at the blank lines between its paragraphs and nowhere else, and its parts join up
+  to exactly that letter.
 - No part of a confidential response is marked as public, and every part of a named one is. An
-  anonymous response's part is public exactly when it doesn't have the sender's name. A signature is
-  found anywhere in a paragraph, unless it runs on into an ASCII letter or digit, or the name is only
-  ASCII punctuation. Both are compared once case, spacing and accents have been evened out, and that
-  step is only tested.
+  anonymous response's part is public exactly when the sender's whole name isn't found in it. It's
+  found wherever it stands as words of its own, and wherever some words in a row have just its
+  letters. A name that's only punctuation may not be found. Evening out case and accents beforehand,
+  and splitting the text into words, are only tested.
 - A submission that succeeds has given the database its letter's parts, in order and with those
   marks.
-- A write can only ask to change the content of its caller's own response, or to delete their own
+- A request can only ask to change the content of its caller's own response, or to delete their own
   account. A withdrawal that succeeds has run the step that erases that response. It has removed a
   respondent's account exactly if it then found no other response. Deleting an account runs that
   step for each response that was found.
@@ -116,6 +117,7 @@ rows are checked or tested.
 argument has no more supporters than its topic has respondents.
 
 **Only tested:**
+- Which parts are the same paragraph, and bringing stored letters up to date after an upgrade.
 - That each count is exact, that a withdrawal leaves other people's responses and tags alone, whose
   wording is shown, tags, regrouping and roles. A plain model predicts the paragraphs, responses,
   groups and topic views after each generated write, in two consultations.
@@ -125,8 +127,8 @@ argument has no more supporters than its topic has respondents.
 - That a withdrawal leaves no other trace. Every table is compared before a sign-up and after its
   withdrawal, except for one that holds the counters by which rules are checked.
 
-Other tests race requests, and inject crashes and lost connections. test/load.py runs two copies with
+Other tests race requests, look for deadlocks, and inject crashes and lost connections. test/load.py runs two copies with
 400 respondents, and with the largest letters.
 
 A consultation's writes take turns, and a submission reads the groups that it may join. On a small
-machine, one took under 0.2 s beside a campaign of 20,000.
+machine, one took 0.2 to 0.5 s beside a campaign of 20,000.

@@ -75,15 +75,12 @@ fn first_words_are(words: [Text], letters: Str) -> Bool {
   var rest = letters
   for done, word in words {
     invariant words[..done].join("") + rest == letters
-
     invariant every count in 0..done { words[..count].join("") != letters }
 
     if rest.is_empty() { return true }
     if not rest.starts_with(word) {
       prove every count in done + 1..=words.size { words[..count].join("") != letters } by {
         prove words[..count] == words[..done] + [word] + words[done + 1..count]
-        prove words[..count].join("")
-          == words[..done].join("") + word + words[done + 1..count].join("")
       }
 
       return false

@@ -1,8 +1,8 @@
 import tasks
 import server/scenarios { TestClient, anonymous }
 import ./scene {
-  add_staff, add_topic, logged_in, login_of, own_response, respondent, submission, tag_path,
-  with_consultation,
+  add_staff, add_topic, logged_in, login_of, own_response, respondent, signed_up, submission,
+  tag_path, with_consultation,
 }
 
 with scenarios
@@ -105,6 +105,37 @@ test "the public isn't shown confidential words, or an anonymous sender's signat
       expect topic.text_at("arguments.items.0.text") == "Open late."
       expect reader.get("{view}/arguments/1/supporters").status() == 404
     }
+  })
+}
+
+test "the public isn't shown a paragraph that has a word of its anonymous sender's name" {
+  with_consultation(() => {
+    text = "Yours, Ann\n\nSMITH, Ann\n\nA. Smith\n\nKeep ward M open.\n\nThe annual plan is wrong."
+    sent = submission("Dr Ann M. Smith", text, "anonymous")
+    expect signed_up("ann").put(own_response, sent).status() == 201
+    expect tag_everything().get(view).int_at("arguments.items.size") == 5
+    topic = anonymous().get(view)
+    expect topic.int_at("respondents") == 1
+    expect topic.int_at("arguments.items.size") == 2
+    expect topic.text_at("arguments.items.0.text") == "The annual plan is wrong."
+    expect topic.text_at("arguments.items.1.text") == "Keep ward M open."
+  })
+}
+
+test "a word of a name hides only its owner's copy, and they're still counted" {
+  with_consultation(() => {
+    sent = submission("May Green", "The unit may close.", "anonymous")
+    expect signed_up("may").put(own_response, sent).status() == 201
+    _ = tag_everything()
+    alone = anonymous().get(view)
+    expect alone.int_at("respondents") == 1 and alone.int_at("arguments.items.size") == 0
+
+    _ = respondent("Bo", "THE UNIT MAY CLOSE.")
+    topic = anonymous().get(view)
+    expect topic.int_at("respondents") == 2 and topic.int_at("arguments.items.size") == 1
+    expect topic.text_at("arguments.items.0.text") == "THE UNIT MAY CLOSE."
+    expect topic.int_at("arguments.items.0.supporters") == 2
+    expect topic.json_at("arguments.items.0.named.items") == `["Bo"]`
   })
 }
 

@@ -7,7 +7,14 @@ with scenarios
 
 // ## What's drawn
 
-type Person = ann | bob | cyd | dee
+// Some of these words are also in the points below.
+table Person | full_name: Str {
+  ann        | "Dr Ann A. Smith"
+  bob        | "Bob"
+  cyd        | "Cyd Long-Town"
+  dee        | "Right, Dee"
+}
+
 type Choice = named | anonymous | confidential
 type Topic = hours | books
 
@@ -58,8 +65,13 @@ fn Entry.text(self) -> Text {
   List.filled_by(@paragraphs.size, at => @wording(at)).join("\r\n\r\n")
 }
 
+fn words_in(text: Str) -> List<Text> {
+  text.lower_ascii().split_in(ascii_set(" ,.'-")).map(word => copy word)
+}
+
 fn Entry.may_be_quoted(self, paragraph: Str) -> Bool {
-  @choice is :named or (@choice is :anonymous and not paragraph.words().has(@person.name))
+  is_signed = common(words_in(@person.full_name), words_in(paragraph)).any(word => word.size > 1)
+  @choice is :named or (@choice is :anonymous and not is_signed)
 }
 
 fn distinct(paragraphs: [Text]) -> List<Text> { Set.of(paragraphs).keys() }
@@ -224,7 +236,7 @@ fn World.take_step(edit self, consultation: Consultation, step: Step) {
       if sent.is_signed { paragraphs.push("yours, {person.name}") }
       model.submit(person, paragraphs, sent.choice)
       text = model.entry(person)?.text() else panic("it was just submitted")
-      body = submission(person.name, text, sent.choice.name)
+      body = submission(person.full_name, text, sent.choice.name)
       reply = @clients[person].put("{site.path}/response", body)
       expect reply.status() == if is_first { 201 } else { 200 }
       site.ids[person] = reply.int_at("id")
@@ -326,7 +338,7 @@ fn check_responses(site: Site, model: Model, ids: Map<Text, Int>) {
       .filter(at => not shared.has(entry.paragraphs[at]))
     expect seen[i] == Response {
       ..seen[i],
-      name: if entry.choice is :named { copy entry.person.name } else { none },
+      name: if entry.choice is :named { copy entry.person.full_name } else { none },
       publication: entry.choice.name,
       shared: entry.paragraphs.filter(p => shared.has(p)).map(p => ids[p]),
       additions: own.map(at => Addition {
@@ -377,7 +389,7 @@ fn check_topic(site: Site, model: Model, ids: Map<Text, Int>, topic: Topic) {
         text: try earliest_wording(quotable, paragraph),
         supporters: senders.size,
         named: Names {
-          items: senders.filter(e => e.choice is :named).map(e => copy e.person.name),
+          items: senders.filter(e => e.choice is :named).map(e => copy e.person.full_name),
         },
       })
     })

@@ -92,3 +92,33 @@ test "a signature is kept back if it has the name's letters" (first: Typed, rest
   (before, after) = each(("", ""), ("Yours,\n", " (a reader)"), ("我是", "。"), ("私は", "です"))
   expect not is_public(:anonymous, name, "{before}{signature}{after}")
 }
+
+// A word of a name. If it has just its first letter, it's an initial.
+data Word { first: Typed, rest: List<Typed>, separator: Pick } where rest.size <= 3
+
+const separators: List<Text> = [" ", "\u{a0}", "\u{3000}", ", ", ".", "-", "‑", "'", "’", "ʼ", "・"]
+
+// None of these is a letter, or ends a word.
+const padding: List<Text> = ["", "\u{ad}", "\u{200d}", "\u{3164}"]
+
+fn Word.given(self) -> Text {
+  letters = ([@first] + @rest).map(typed => {
+    forms = typed.letter.forms.filter(form => form.lower_ascii() != "ss")  // That's two letters.
+    forms[typed.given.form % forms.size] + padding[typed.given.gap % padding.size]
+  })
+
+  letters.join("") + separators[@separator % separators.size]
+}
+
+fn Word.signed(self) -> Text {
+  ([@first] + @rest).map(typed => typed.signed.of(typed.letter)).join("")
+}
+
+test "any one word of a name keeps a paragraph back, and an initial doesn't" (words: List<Word>) {
+  name = words.map(word => word.given()).join("") + "Jr"
+  (before, after) = each(("", ""), ("Thank u,\n", " (a fan)"), ("我是", "。"))
+  for word in words {
+    part = "{before}{word.signed()}{after}"
+    expect is_public(:anonymous, name, part) == word.rest.is_empty()
+  }
+}

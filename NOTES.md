@@ -5,10 +5,7 @@
   addresses aren't confirmed and a forgotten password can't be reset. Someone with two addresses
   counts twice, and a refused sign-up shows that an address has an account.
 - **Anonymous to whom?** To everyone, including analysts and supervisors. But staff read each letter
-  as it was sent, with any signature. The public isn't shown an anonymous sender's paragraph that has
-  their whole name, in the order that they gave it. If Ann Smith signs as "Ann", "A. Smith" or
-  "Smith, Ann", or gives her address, only the analyst who tags the paragraph can notice. Keeping
-  back any word of a name would be safer, but would hide much of what a May or a Green writes.
+  as it was sent, with any signature.
 - **What may a hidden letter give away?** Two things. Its sender is counted, so the public can tell
   that somebody unnamed sent a tagged paragraph, and anyone who guesses one word for word can have it
   shown by sending it too. And paragraph ids are serial, so their gaps show how many paragraphs were
@@ -36,14 +33,17 @@
 6. A paragraph that's tagged once is tagged for everyone who sent it, or sends it later, for as long
    as anyone's response has it.
 7. Only I can replace or withdraw my response, only staff can tag, and only a supervisor can regroup.
+8. If I'm anonymous, the public is never shown my copy of a paragraph that has my name, or a word of
+   it as README.md defines one.
 
 ## Other rules
 - Blank lines separate paragraphs, and a line is blank if it has nothing visible. Two paragraphs are
   the same if they differ only in wrapping, spacing, case, the style of quotation marks, invisible
   characters or how an accent was typed. "Now here" isn't "nowhere", and single quotation marks
   aren't double ones.
-- A name is found whatever its case, accents, spaces and punctuation. That can keep back a paragraph
-  that isn't signed, as when Asa writes "as a".
+- A name, or a word of it, is found whatever its case, accents, spaces and punctuation. One that isn't
+  all ASCII is also found inside a longer word. That can keep back a paragraph that isn't signed, as
+  when Asa writes "as a". Symbols such as "+" separate a name's words too, and digits aren't letters.
 - An argument is one tagged paragraph. A reworded paragraph is another argument.
 - Two texts are alike if the long paragraphs that they share make up half of the shorter one's long
   paragraphs, by size, or if they have just the same paragraphs. A long one has 40 bytes or more, not

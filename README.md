@@ -75,8 +75,13 @@ Everyone is counted, whatever their `publication`:
 | `publication` | Their name is shown to | Their tagged paragraphs are shown to |
 |-|-|-|
 | `named` | everyone | everyone |
-| `anonymous` | nobody | everyone, but only staff see one that has their name in it |
+| `anonymous` | nobody | everyone, but only staff see one that has their name, or a word of it |
 | `confidential` | nobody | staff |
+
+Spaces and punctuation separate a name's words, and only a word of two or more letters counts. So
+"Dr Ann M. Smith" is found in "Yours, Ann" and "A. Smith", but not in "ward M" or "annual". That also
+hides some of what a May or a Green writes. Counts, and other people's copies, aren't affected.
+**A nickname, an address or a phone number isn't found,** so analysts should look before they tag.
 
 A response can have 100,000 bytes and 1,000 paragraphs. NOTES.md says how letters are matched.
 
@@ -85,10 +90,10 @@ A response can have 100,000 bytes and 1,000 paragraphs. NOTES.md says how letter
 - A letter is cut at the blank lines between its paragraphs and nowhere else, and its parts join up
   to exactly that letter.
 - No part of a confidential response is marked as public, and every part of a named one is. An
-  anonymous response's part is public exactly when the sender's whole name isn't found in it. It's
-  found wherever it stands as words of its own, and wherever some words in a row have just its
-  letters. A name that's only punctuation may not be found. Evening out case and accents beforehand,
-  and splitting the text into words, are only tested.
+  anonymous response's part is public exactly when neither the sender's whole name nor any of its
+  words is found in it. Each is found wherever it stands as words of its own, and wherever some words
+  in a row have just its letters. A name that's only punctuation may not be found. Picking out a
+  name's words, evening out case and accents, and splitting the text into words are only tested.
 - A submission that succeeds has given the database its letter's parts, in order and with those
   marks.
 - A request can only ask to change the content of its caller's own response, or to delete their own

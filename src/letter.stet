@@ -131,6 +131,13 @@ fn plain_form(c: Char) -> Char {
   }
 }
 
+// The text as a reader would count its letters. It has nothing invisible, no apostrophe that
+// Unicode calls a letter, and one character for a letter that was typed in pieces.
+pub fn visible_text(text: Str) -> Text {
+  visible = unicode.split_where(text, unicode.is_default_ignorable).join("")
+  unicode.nfc(visible.replace("ʼ", "'"))
+}
+
 // The text in lower case, with single spaces, no curly quotation marks and nothing invisible.
 pub fn normalized(part: Str) -> Text {
   var plain = ""

@@ -14,31 +14,55 @@ pub Publication is Row
 // Whether the public may be shown this part of someone's letter, once it's tagged.
 pub fn is_public(publication: Publication, name: Str, part: Str) -> Bool {
   spec text = letter.normalized(part)
-  spec sender = letter.normalized(name)
   claim if publication is :confidential { not result }
   claim if publication is :named { result }
   claim if publication is :anonymous {
-    result == not (has_name(text, sender) or has_letters_of(bare_words(text), bare_words(sender)))
+    result == not any signature in signatures_of(name) {
+      has_name(text, signature) or has_letters_of(bare_words(text), bare_words(signature))
+    }
   }
 
-  // Nobody who asked for anonymity is published with their signature, wherever it is.
+  // Nobody who asked for anonymity is published with their name or a word of it, wherever it is.
   claim every at: Int {
-    if publication is :anonymous and is_signed_at(text, sender, at) { not result }
+    if publication is :anonymous and is_signed_at(text, letter.normalized(name), at) { not result }
+  }
+
+  claim every word in words_of(name) {
+    every at: Int {
+      if publication is :anonymous and is_signed_at(text, letter.normalized(word), at) {
+        not result
+      }
+    }
   }
 
   match publication {
     :named => true
 
     // People sign a form letter even so.
-    :anonymous => not is_signed(letter.normalized(part), letter.normalized(name))
+    :anonymous => not is_signed(letter.normalized(part), signatures_of(name))
     :confidential => false
   }
 }
 
+// What's looked for in an anonymous sender's letter: their whole name, and each word of it.
+fn signatures_of(name: Str) -> List<Text> {
+  [letter.normalized(name)] + words_of(name).map(word => letter.normalized(word))
+}
+
+// This leaves out initials. Letters are counted before normalizing, which turns "ß" into two.
+fn words_of(name: Str) -> List<Text> {
+  visible = letter.visible_text(name)
+  unicode
+    .split_where(visible, c => letter.kind_of(c) is :other)
+    .filter(word => word.char_list().count(c => unicode.is_letter(c)) >= 2)
+    .map(word => copy word)
+}
+
 // The first way also finds a name that has an ending, as in "Müllers". The second finds one that
 // was typed differently.
-inline fn is_signed(text: Str, name: Str) -> Bool {
-  mentions(text, name) or spells_out(bare_words(text), bare_words(name).join(""))
+inline fn is_signed(text: Str, signatures: [Text]) -> Bool {
+  words = bare_words(text)
+  signatures.any(name => mentions(text, name) or spells_out(words, bare_words(name).join("")))
 }
 
 // A text's words, without accents or punctuation. Where a script has no spaces, a name can begin

@@ -25,12 +25,28 @@ test "a signature is kept back, though it isn't typed just as the name was" {
 }
 
 expect is_public(:anonymous, "Al", "I also object.")
-expect is_public(:anonymous, "Ann Smith", "Smith Street needs a bus.")
+expect not is_public(:anonymous, "Ann Smith", "Smith Street needs a bus.")
 expect is_public(:anonymous, "Ann Smith", "Joann Smithson wrote about it.")
 expect is_public(:anonymous, "राम", "पानी गरम है")
 expect not is_public(:anonymous, "Hans Müller", "Das ist Hans Müllers Meinung.")
 expect is_public(:anonymous, "-", "Keep it open - please.")
 expect is_public(:anonymous, "-", "Не закрывайте её.")
+
+test "a word of a name is looked for as the whole name is" {
+  expect not is_public(:anonymous, "Hans Müller", "Das ist Müllers Meinung.")
+  expect not is_public(:anonymous, "Ece Yıldız", "Yıldızlar böyle düşünüyor.")
+  expect not is_public(:anonymous, "Jose Garcia", "Saludos, JOSÉ")
+  expect not is_public(:anonymous, "Asa Lee", "I write as a reader.")
+  expect not is_public(:anonymous, "山田 太郎", "山田です。")
+  expect is_public(:anonymous, "山田太郎", "山田です。")
+}
+
+test "only letters make a word of a name long enough, and a whole name needn't be" {
+  expect is_public(:anonymous, "Resident 42 B2", "Take the 42 or the B2.")
+  expect not is_public(:anonymous, "Ann42 Smith", "From ann42")
+  expect not is_public(:anonymous, "J. K.", "Yours, JK")
+  expect not is_public(:anonymous, "M", "Keep ward M open.")
+}
 
 // The claims begin from normalized text, so this checks that normalizing doesn't hide a name.
 test "a signature is found in text as it was typed" (

@@ -152,5 +152,9 @@ pub Migrations is db.Schema {
         alter table consultation alter column is_stale set default false
         """,
     ).block_rollback(),
+
+    // An older build would publish a paragraph that has only part of its sender's name.
+    db.step("reread_for_words_of_names", "update consultation set is_stale = true")
+      .block_rollback(),
   ]
 }

@@ -8,6 +8,13 @@ import ./scene { count_of, logged_in, respondent }
 
 with scenarios
 
+// Runs a scene on the rows of a build that had only the first of today's migrations.
+fn with_upgrade(migrations: Size, rows: Sql, scene: fn()) {
+  settings: [Str] = ["ADMIN_EMAIL=admin@example.com", "ADMIN_PASSWORD=a long password"]
+  old_steps = database.Migrations.steps[..migrations]
+  test_db.run(main.main, old_steps, settings: settings, inserts: [rows], scene)
+}
+
 // What a build from before `mark_stale_consultations` stored. Ann and Bo sent the same paragraph
 // with other quotation marks, and Zoë signed each of her 120, which take several pages.
 const old_rows: Sql = """
@@ -36,9 +43,7 @@ const old_rows: Sql = """
   """
 
 test "letters from an older build get today's marks and paragraphs, and keep their tags" {
-  settings: [Str] = ["ADMIN_EMAIL=admin@example.com", "ADMIN_PASSWORD=a long password"]
-  old_steps = database.Migrations.steps[..13]
-  test_db.run(main.main, old_steps, settings: settings, inserts: [old_rows], () => {
+  with_upgrade(13, old_rows, () => {
     _ = respondent("Cy", "Keep the „café“, please.\n\nOpen late, please.")
     for _ in 0..2 {
       cafe = anonymous().get("/consultations/1/topics/1")
@@ -57,5 +62,38 @@ test "letters from an older build get today's marks and paragraphs, and keep the
     expect admin.post("/consultations", `{"title":"Buses"}`).status() == 201
     expect count_of("select count(*) from tag") == 122
     expect count_of("select count(*) from consultation where is_stale") == 0
+  })
+}
+
+// What a build from before `reread_for_words_of_names` stored. All five paragraphs are tagged.
+const partly_signed_rows: Sql = """
+  do $$ begin
+  create table sent as select place - 1 as position, line || repeat(chr(10), 2) as text
+  from unnest(array['Yours, Ann', 'SMITH, Ann', 'A. Smith', 'Keep ward M open.',
+    'The annual plan is wrong.']) with ordinality as lines (line, place);
+  insert into consultation (title) values ('Hospitals');
+  insert into st_member (id, name, stamp) values ('m1', 'ann', '');
+  insert into letter_group (consultation_id) values (1);
+  insert into response (consultation_id, member_id, name, publication, digest, group_id, is_pinned)
+  select 1, 'm1', 'Dr Ann M. Smith', 'anonymous',
+    sha256(convert_to(string_agg(text, '' order by position), 'UTF8')), 1, false from sent;
+  insert into paragraph (consultation_id, fingerprint, weight)
+  select 1, sha256(convert_to(text, 'UTF8')), 0 from sent order by position;
+  insert into part select 1, position, position + 1, text, true from sent;
+  insert into topic (consultation_id, name, name_key) values (1, 'Wards', 'wards');
+  insert into tag select 1, 1, id from paragraph;
+  drop table sent;
+  end $$
+  """
+
+test "a stored paragraph is kept back if it has a word of its anonymous sender's name" {
+  with_upgrade(14, partly_signed_rows, () => {
+    view = "/consultations/1/topics/1"
+    topic = anonymous().get(view)
+    expect topic.int_at("respondents") == 1
+    expect topic.int_at("arguments.items.size") == 2
+    expect topic.text_at("arguments.items.0.text") == "The annual plan is wrong."
+    expect topic.text_at("arguments.items.1.text") == "Keep ward M open."
+    expect logged_in("admin").get(view).int_at("arguments.items.size") == 5
   })
 }

@@ -17,8 +17,9 @@ pub fn is_public(publication: Publication, name: Str, part: Str) -> Bool {
   claim if publication is :confidential { not result }
   claim if publication is :named { result }
   claim if publication is :anonymous {
-    result == not any signature in signatures_of(name) {
-      has_name(text, signature) or has_letters_of(bare_words(text), bare_words(signature))
+    result == not any sought in name_and_words(name) {
+      has_name(text, letter.normalized(sought))
+        or has_letters_of(bare_words(text), bare_words(letter.normalized(sought)))
     }
   }
 
@@ -35,19 +36,41 @@ pub fn is_public(publication: Publication, name: Str, part: Str) -> Bool {
     }
   }
 
+  allows(publication, signatures_of(name), part)
+}
+
+// The same for each of a letter's parts. It reads the name only once, since doing so for a long
+// name and 1,000 parts would take much of a request's CPU time.
+pub fn marks(publication: Publication, name: Str, parts: [Text]) -> List<Bool> {
+  claim result.size == parts.size
+  claim every at, part in parts { result[at] == is_public(publication, name, part) }
+
+  signatures = signatures_of(name)
+  parts.map(part => allows(publication, signatures, part))
+}
+
+fn allows(publication: Publication, signatures: [Signature], part: Str) -> Bool {
   match publication {
     :named => true
 
     // People sign a form letter even so.
-    :anonymous => not is_signed(letter.normalized(part), signatures_of(name))
+    :anonymous => not is_signed(letter.normalized(part), signatures)
     :confidential => false
   }
 }
 
-// What's looked for in an anonymous sender's letter: their whole name, and each word of it.
-fn signatures_of(name: Str) -> List<Text> {
-  [letter.normalized(name)] + words_of(name).map(word => letter.normalized(word))
+// A name or a word of it, in the two forms that are looked for.
+data Signature { normalized: Text, letters: Text }
+
+fn signatures_of(name: Str) -> List<Signature> {
+  name_and_words(name).map(sought => {
+    normalized = letter.normalized(sought)
+    Signature { letters: bare_words(normalized).join(""), normalized }
+  })
 }
+
+// The whole name still counts, since it may be all initials, or be signed with no gaps.
+fn name_and_words(name: Str) -> List<Text> { [copy name] + words_of(name) }
 
 // This leaves out initials. Letters are counted before normalizing, which turns "ß" into two.
 fn words_of(name: Str) -> List<Text> {
@@ -60,9 +83,9 @@ fn words_of(name: Str) -> List<Text> {
 
 // The first way also finds a name that has an ending, as in "Müllers". The second finds one that
 // was typed differently.
-inline fn is_signed(text: Str, signatures: [Text]) -> Bool {
+inline fn is_signed(text: Str, signatures: [Signature]) -> Bool {
   words = bare_words(text)
-  signatures.any(name => mentions(text, name) or spells_out(words, bare_words(name).join("")))
+  signatures.any(each => mentions(text, each.normalized) or spells_out(words, each.letters))
 }
 
 // A text's words, without accents or punctuation. Where a script has no spaces, a name can begin

@@ -82,13 +82,14 @@ fn drafts_of(sent: Submission) -> List<Draft> {
     fail error.bad_request("a response can have 1,000 paragraphs")
   }
 
-  parts.map(text => {
-    key = letter.key_of(text)
+  marks = publication.marks(sent.publication, sent.name, parts)
+  List.filled_by(parts.size, at => {
+    key = letter.key_of(parts[at])
     Draft {
-      text,
+      text: parts[at],
       fingerprint: sha256.sha256(key),
       weight: grouping.weight_of(key),
-      is_public: publication.is_public(sent.publication, sent.name, text),
+      is_public: marks[at],
     }
   })
 }

@@ -87,6 +87,9 @@ def largest_letters(admin, tokens):
     submit(base, tokens[0], 0, letter(99), status=200)
     submit(base, tokens[50], 50, "\x01" * 100_000)  # JSON spells each of these with six bytes.
     submit(base, tokens[51], 51, "é" * 50_000)
+    most_words = " ".join(first + second for first in "abc" for second in "defghijklmnopqrstuvwxyz")[:200]
+    for text in ["a " * 50_000, ("a " * 49 + "\n\n") * 1000]:
+        call("PUT", f"{base}/response", tokens[51], {"name": most_words, "publication": "anonymous", "text": text})
     group = call("GET", f"{base}/groups", admin)["items"][0]
     assert group["responses"] == 50
     path = f"{base}/groups/{group['id']}"

@@ -13,6 +13,12 @@ expect key_of("resume") != key_of("résumé")
 
 expect quoted("\u{feff}\n  Keep it\r\nopen ❤\u{fe0f}\n\u{200b}\n") == "Keep it\r\nopen ❤\u{fe0f}"
 
+test "a line of over 100 letters wasn't wrapped" {
+  letter = each("x", "é", "e\u{301}")
+  expect cut("{letter.repeat(100)}.\nNo.").size == 1
+  expect cut("{letter.repeat(101)}.\nNo.").size == 2
+}
+
 type Line = words | indented | empty | spaces
 
 table Line.text(self) -> Str {

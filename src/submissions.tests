@@ -1,7 +1,9 @@
 import tasks
 import server/scenarios { anonymous, kill, start }
 import server/test_db
-import ./scene { count_of, own_response, respondent, signed_up, submission, with_consultation }
+import ./scene {
+  count_of, own_response, respondent, signed_up, submission, wide_line, with_consultation,
+}
 
 with scenarios
 
@@ -65,6 +67,15 @@ test "a refused submission leaves the earlier one" {
 
     expect ann.put("/consultations/2/response", submission("Ann", "Second.")).status() == 404
     expect ann.get(own_response).text_at("text") == "First."
+  })
+}
+
+test "lines that are paragraphs count toward the limit" {
+  with_consultation(() => {
+    most = wide_line + "\nNo.".repeat(999)
+    ann = respondent("ann", most)
+    expect ann.put(own_response, submission("Ann", most + "\nNo.")).status() == 400
+    expect ann.get(own_response).text_at("text") == most
   })
 }
 

@@ -1,8 +1,8 @@
 import tasks
 import server/scenarios { TestClient, anonymous }
 import ./scene {
-  add_staff, add_topic, logged_in, login_of, own_response, respondent, signed_up, submission,
-  tag_path, with_consultation,
+  add_staff, add_topic, evenings, grouped, logged_in, login_of, own_response, respondent, signed_up,
+  submission, tag_path, wide_line, with_consultation,
 }
 
 with scenarios
@@ -200,5 +200,24 @@ test "a tag covers a copy that has other quotation marks, or is wrapped in anoth
     _ = tag_everything()
     _ = respondent("bo", second)
     expect anonymous().get(view).int_at("respondents") == 2
+  })
+}
+
+test "a form letter that has lost its blank lines is grouped and counted with its campaign" {
+  with_consultation(() => {
+    for name in ["ann", "bo"] { _ = respondent(name, "{wide_line}\n\n{evenings}") }
+    al = tag_everything()
+    text = "Dear Minister,\n{wide_line}\n{evenings}\n\nYours,\nCy"
+    cy = respondent("cy", text)
+    expect grouped() == "1 2 3"
+
+    topic = anonymous().get(view)
+    expect topic.int_at("respondents") == 3 and topic.int_at("arguments.items.size") == 2
+    for i in 0..2 { expect topic.int_at("arguments.items.{i}.supporters") == 3 }
+
+    response = al.get("/consultations/1/responses/3")
+    expect response.json_at("shared") == "[1,2]" and response.int_at("additions.size") == 2
+    expect response.text_at("additions.1.text") == "Yours,\nCy"
+    expect cy.get(own_response).text_at("text") == text
   })
 }

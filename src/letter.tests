@@ -61,3 +61,83 @@ test "invisible characters don't change a letter's paragraphs, wherever they are
   expect cut(pasted).map(part => normalized(part)) == cut(letter).map(part => normalized(part))
   expect is_blank(pasted) == is_blank(letter)
 }
+
+// Each of these is one letter or digit.
+const counted: List<Text> = [
+  "x",
+  "7",
+  "é",
+  "e\u{301}",
+  "q\u{323}\u{307}",
+  "ß",
+  "İ",
+  "я",
+  "مُ",
+  "٣",
+  "की",
+  "王",
+  "ー",
+  "김",
+  "\u{1100}\u{1175}\u{11b7}",
+  "𐐀",
+]
+
+const uncounted: List<Text> = [
+  "",
+  " ",
+  "\t",
+  "\u{3000}",
+  "\r",
+  "\u{2028}",
+  ", ",
+  "—",
+  "。",
+  "’",
+  "ʼ",
+  "£",
+  "😀",
+  "\u{301}",
+  "\u{ad}",
+  "\u{200b}",
+  "\u{3164}",
+]
+
+table Width | letters: Size {
+  short     | 1
+  wrapped   | 60
+  widest    | 100
+  too_wide  | 101
+}
+
+data Written { width: Width, first_letter: Pick, first_gap: Pick }
+
+fn Written.text(self) -> Text {
+  List
+    .filled_by(@width.letters, at => {
+      counted[(@first_letter + at) % counted.size] + uncounted[(@first_gap + at) % uncounted.size]
+    })
+    .join("")
+}
+
+data Run { first: Written, rest: List<Written> } where rest.size <= 4
+
+test "a run is cut at every line if any of them is too wide, and otherwise at none" (
+  runs: List<Run>,
+) {
+  (ending, blank_lines) = each(("\n", "\n"), ("\r\n", " \u{200b}\r\n\r\n"))
+  var parts = List<Text>()
+  for run in runs {
+    written = [run.first] + run.rest
+    lines = written.map(line => line.text() + ending)
+    if written.any(line => line.width is :too_wide) {
+      parts.append(lines)
+    } else {
+      parts.push(lines.join(""))
+    }
+
+    parts[parts.size - 1].add(blank_lines)
+  }
+
+  parts.push("Yours,{ending}Cy")
+  expect cut(parts.join("")) == parts
+}

@@ -18,7 +18,8 @@ table Person | full_name: Str {
 type Choice = named | anonymous | confidential
 type Topic = hours | books
 
-// The first two are equally long, and the essay is longer than both together.
+// The first two are equally long, and the essay is longer than both together. Only the petition has
+// over 100 letters.
 table Point  | text: Str {
   late       | "open the library late on each weekday evening."
   greeting   | "dear minister,"
@@ -27,11 +28,13 @@ table Point  | text: Str {
   just_long  | "this one is just long enough to count it"
   just_short | "this one is a bit too short to count it"
   praise     | "ann is right"
+  petition   | "we the people who live here ask the council to keep each branch open and to pay for the staff and the books that each branch needs."
 }
 
-expect Point.all.map(point => point.text.size) == [46, 14, 46, 95, 40, 39, 12]
+expect Point.all.map(point => point.text.size) == [46, 14, 46, 95, 40, 39, 12, 131]
 
-data Sent { first: Point, rest: List<Point>, choice: Choice, is_signed: Bool } where rest.size <= 3
+data Sent { first: Point, rest: List<Point>, choice: Choice, is_signed: Bool, is_pasted: Bool }
+  where rest.size <= 3
 
 // One of the things that there are when its step is taken, such as a paragraph that was sent.
 type Pick = Int where 0 <= it < 12
@@ -52,7 +55,14 @@ type Steps = List<(Consultation, Step)> where it.size <= 12
 
 // ## The model, where a paragraph is its words in lower case
 
-data Entry { person: Person, paragraphs: List<Text>, choice: Choice, group: Int, is_pinned: Bool }
+data Entry {
+  person: Person,
+  paragraphs: List<Text>,
+  is_pasted: Bool,
+  choice: Choice,
+  group: Int,
+  is_pinned: Bool,
+}
 
 // Each person spaces their words in their own way, and puts their last three paragraphs in
 // capitals.
@@ -61,8 +71,10 @@ fn Entry.wording(self, at: Int) -> Text {
   if at < 2 { spaced } else { spaced.upper_ascii() }
 }
 
+// A pasted letter loses its blank lines, if it has a line that shows that it wasn't wrapped.
 fn Entry.text(self) -> Text {
-  List.filled_by(@paragraphs.size, at => @wording(at)).join("\r\n\r\n")
+  gap = if @is_pasted and @paragraphs.has(Point.petition.text) { "\r\n" } else { "\r\n\r\n" }
+  List.filled_by(@paragraphs.size, at => @wording(at)).join(gap)
 }
 
 fn words_in(text: Str) -> List<Text> {
@@ -122,13 +134,14 @@ fn Model.new_group(edit self) -> Int {
   @groups_made
 }
 
-fn Model.submit(edit self, person: Person, paragraphs: List<Text>, choice: Choice) {
+fn Model.submit(edit self, person: Person, paragraphs: List<Text>, sent: Sent) {
+  Sent { choice, is_pasted, .. } = sent
   at = @entries.find_where(e => e.person == person) else @entries.size
   if at < @entries.size {
     before = @entries.remove(at)
     if are_same(paragraphs, before.paragraphs)
         or (before.is_pinned and are_alike(paragraphs, before.paragraphs)) {
-      return @entries.insert(at, Entry { ..before, paragraphs, choice })
+      return @entries.insert(at, Entry { ..before, paragraphs, is_pasted, choice })
     }
   }
 
@@ -144,7 +157,7 @@ fn Model.submit(edit self, person: Person, paragraphs: List<Text>, choice: Choic
     if loose.has(entry.group) { entry.group = group }
   }
 
-  @entries.insert(at, Entry { person, paragraphs, choice, group, is_pinned: false })
+  @entries.insert(at, Entry { person, paragraphs, is_pasted, choice, group, is_pinned: false })
 }
 
 fn Model.withdraw(edit self, person: Person) { @entries.retain(e => e.person != person) }
@@ -234,7 +247,7 @@ fn World.take_step(edit self, consultation: Consultation, step: Step) {
       is_first = model.entry(person) is none
       var paragraphs = ([sent.first] + sent.rest).map(point => copy point.text)
       if sent.is_signed { paragraphs.push("yours, {person.name}") }
-      model.submit(person, paragraphs, sent.choice)
+      model.submit(person, paragraphs, sent)
       text = model.entry(person)?.text() else panic("it was just submitted")
       body = submission(person.full_name, text, sent.choice.name)
       reply = @clients[person].put("{site.path}/response", body)

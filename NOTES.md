@@ -10,10 +10,8 @@
   that somebody unnamed sent a tagged paragraph, and anyone who guesses one word for word can have it
   shown by sending it too. And paragraph ids are serial, so their gaps show how many paragraphs were
   sent in between.
-- **Does a single line break end a paragraph?** No, since mail is wrapped that way. So a form letter
-  that's pasted without its blank lines is one new paragraph, and its sender isn't counted in the
-  campaign's topics until an analyst tags that too. Only a line feed ends a line, and not a lone
-  carriage return or Unicode's line and paragraph separators.
+- **What ends a line?** Only a line feed, and not a lone carriage return or Unicode's line and
+  paragraph separators.
 - **Should a join hold for later letters?** It only does through the group's shared text. If a
   supervisor joins two lone letters that share nothing, a later copy of either starts its own group.
 - **Is quoted text part of a campaign?** Yes. Two letters that quote the same long question and answer
@@ -24,8 +22,10 @@
 - **Does a consultation close?** The spec gives no deadline, so none does.
 
 ## Rules that must always hold
-1. I count once in a topic, however many times I submit and however many of my paragraphs it has.
-2. My current response can be rebuilt word for word, however the groups are joined or divided.
+1. I count once in a topic, however many times I submit, however my letter is cut and however many of
+   my paragraphs it has.
+2. My current response can be rebuilt word for word, however it's cut and however the groups are
+   joined or divided.
 3. If I ask for anonymity, nobody is shown my name as a supporter. If I ask for confidentiality,
    the public isn't shown my words either.
 4. When I withdraw, my identity and the text that only I sent are gone.
@@ -37,10 +37,11 @@
    it as README.md defines one.
 
 ## Other rules
-- Blank lines separate paragraphs, and a line is blank if it has nothing visible. Two paragraphs are
-  the same if they differ only in wrapping, spacing, case, the style of quotation marks, invisible
-  characters or how an accent was typed. "Now here" isn't "nowhere", and single quotation marks
-  aren't double ones.
+- A line is blank if it has nothing visible. Toward a line's 100 letters and digits, a Korean syllable
+  counts once, and symbols and vowel signs don't count.
+- Two paragraphs are the same if they differ only in wrapping, spacing, case, the style of quotation
+  marks, invisible characters or how an accent was typed. "Now here" isn't "nowhere", and single
+  quotation marks aren't double ones.
 - A name, or a word of it, is found whatever its case, accents, spaces and punctuation. One that isn't
   all ASCII is also found inside a longer word. That can keep back a paragraph that isn't signed, as
   when Asa writes "as a". Symbols such as "+" separate a name's words too, and digits aren't letters.
@@ -61,7 +62,8 @@
   A replacement keeps its sender's place in that order. Controls for the direction of text are left
   out of any paragraph that's shown apart from its letter.
 - When an upgrade changes these rules, stored letters get the new ones for signatures and for which
-  paragraphs are the same. They keep their cuts and their groups.
+  paragraphs are the same. They keep their cuts, groups and tags until they're sent again. A new copy
+  or a replacement that's cut differently has other paragraphs, so it doesn't get those tags.
 - A paragraph's tags go when nobody sends it any more, and don't return if it's sent again.
 - Withdrawing a last response also deletes the account, unless it's staff's. Withdrawal deletes rows,
   so it doesn't reach the database's backups or the random account ids in the server's log.

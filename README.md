@@ -83,12 +83,18 @@ Spaces and punctuation separate a name's words, and only a word of two or more l
 hides some of what a May or a Green writes. Counts, and other people's copies, aren't affected.
 **A nickname, an address or a phone number isn't found,** so analysts should look before they tag.
 
+Blank lines separate paragraphs. But if any line in a run of lines that aren't blank has more than 100
+letters and digits, in any script, the run wasn't wrapped, and each of its lines is a paragraph.
+Spaces, punctuation, accent marks and invisible characters don't count toward the 100. So very wide
+wrapping is read as paragraphs, and short paragraphs with no blank lines between them are read as one.
+
 A response can have 100,000 bytes and 1,000 paragraphs. NOTES.md says how letters are matched.
 
 ## What's proved, checked and tested
 **Proved**, for every input:
-- A letter is cut at the blank lines between its paragraphs and nowhere else, and its parts join up
-  to exactly that letter.
+- A letter is cut at the blank lines between its paragraphs, between the lines of a run that has a
+  wide line, and nowhere else. Its parts join up to exactly that letter. Which lines are wide, by
+  their count of letters and digits, is only tested.
 - No part of a confidential response is marked as public, and every part of a named one is. An
   anonymous response's part is public exactly when neither the sender's whole name nor any of its
   words is found in it. Each is found wherever it stands as words of its own, and wherever some words

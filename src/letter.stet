@@ -1,8 +1,12 @@
 // Cutting a letter into paragraphs, and telling when two people sent the same one.
 import unicode
 
-// Cuts a letter before each paragraph but the first. Blank lines separate paragraphs, and stay in
-// the part before them, so that nothing of the letter is lost.
+// A line that has more letters and digits than this wasn't wrapped.
+const max_wrapped_letters = 100
+
+// Cuts a letter before each paragraph but the first. A run of lines that aren't blank is one
+// paragraph, unless it has a line that wasn't wrapped, and then each of its lines is one. Blank
+// lines stay in the part before them, so that nothing of the letter is lost.
 pub fn cut(letter: Str) -> List<Text> {
   claim rebuild(result) == letter
 
@@ -17,11 +21,12 @@ pub fn cut(letter: Str) -> List<Text> {
 
   lines = lines_of(letter)
   var parts = List<Text>(), part = ""
-  var has_words = false, is_finished = false
+  var has_words = false, is_finished = false, is_unwrapped = false
   for done, line in lines {
     invariant parts.join("") + part == lines[..done].join("")
     invariant has_words == any earlier in 0..done { not is_blank(lines[earlier]) }
     invariant is_finished == (has_words and is_blank(lines[done - 1]))
+    invariant is_unwrapped == is_in_unwrapped_run(lines, done - 1)
     invariant parts.size == breaks_in(lines, done)
     invariant every at in 0..done {
       if is_break(lines, at) {
@@ -32,8 +37,10 @@ pub fn cut(letter: Str) -> List<Text> {
 
     if is_blank(line) {
       is_finished = has_words
+      is_unwrapped = false
     } else {
-      if is_finished { parts.push(replace(edit part, "")) }
+      if is_finished or is_unwrapped { parts.push(replace(edit part, "")) }
+      if is_finished or not has_words { is_unwrapped = run_has_wide_line(lines, done) }
       has_words = true
       is_finished = false
     }
@@ -45,10 +52,37 @@ pub fn cut(letter: Str) -> List<Text> {
   parts
 }
 
+// Looks through the run that begins with line `first`.
+fn run_has_wide_line(lines: [Str], first: Size) -> Bool {
+  claim if first == 0 or (first <= lines.size and is_blank(lines[first - 1])) {
+    result == is_in_unwrapped_run(lines, first)
+  }
+
+  for at in first..lines.size {
+    if is_blank(lines[at]) { return false }
+    if is_wide(lines[at]) { return true }
+  }
+
+  false
+}
+
+fn is_wide(line: Str) -> Bool {
+  letters = visible_text(line).char_list().count(c => unicode.is_letter(c) or unicode.is_digit(c))
+  letters > max_wrapped_letters
+}
+
+// Whether there's a wide line, with no blank one from there to here.
+spec fn is_in_unwrapped_run(lines: [Str], at: Int) -> Bool {
+  0 <= at < lines.size and any wide in 0..lines.size {
+    is_wide(lines[wide])
+      and every between in min(at, wide)..=max(at, wide) { not is_blank(lines[between]) }
+  }
+}
+
 // Whether a paragraph, other than the first, begins with this line.
 spec fn is_break(lines: [Str], at: Int) -> Bool {
   0 < at < lines.size
-    and is_blank(lines[at - 1])
+    and (is_blank(lines[at - 1]) or is_in_unwrapped_run(lines, at - 1))
     and not is_blank(lines[at])
     and any earlier in 0..at { not is_blank(lines[earlier]) }
 }

@@ -28,7 +28,7 @@ table Line.text(self) -> Str {
   :spaces   => " \t\r\n"
 }
 
-test "each run of lines with words is one part" (lines: List<Line>) {
+test "each run of short lines with words is one part" (lines: List<Line>) {
   var runs = 0, was_in_run = false
   for line in lines {
     is_in_run = line is :words | :indented

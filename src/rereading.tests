@@ -4,7 +4,7 @@ import server/scenarios { anonymous, kill, start }
 import server/test_db
 import ./database
 import ./main
-import ./scene { count_of, logged_in, respondent }
+import ./scene { count_of, grouped, logged_in, respondent }
 
 with scenarios
 
@@ -95,5 +95,32 @@ test "a stored paragraph is kept back if it has a word of its anonymous sender's
     expect topic.text_at("arguments.items.0.text") == "The annual plan is wrong."
     expect topic.text_at("arguments.items.1.text") == "Keep ward M open."
     expect logged_in("admin").get(view).int_at("arguments.items.size") == 5
+  })
+}
+
+// The same build stored this letter as one paragraph, which is tagged. Today it would be two.
+const uncut_rows: Sql = """
+  do $$ declare sent text := repeat('x', 101) || chr(10) || 'No.'; begin
+  insert into consultation (title) values ('Hospitals');
+  insert into st_member (id, name, stamp) values ('m1', 'ann', '');
+  insert into letter_group (consultation_id) values (1);
+  insert into response (consultation_id, member_id, name, publication, digest, group_id, is_pinned)
+  values (1, 'm1', 'Ann', 'named', sha256(convert_to(sent, 'UTF8')), 1, false);
+  insert into paragraph (consultation_id, fingerprint, weight) values (1, sha256(''), 0);
+  insert into part values (1, 0, 1, sent, true);
+  insert into topic (consultation_id, name, name_key) values (1, 'Wards', 'wards');
+  insert into tag values (1, 1, 1);
+  end $$
+  """
+
+test "a stored letter keeps its cuts, group and tags, though a new copy is cut differently" {
+  with_upgrade(14, uncut_rows, () => {
+    text = "x".repeat(101) + "\nNo."
+    _ = respondent("Bo", text)
+    expect grouped() == "1 | 2"
+    expect count_of("select count(*) from part") == 3
+    topic = anonymous().get("/consultations/1/topics/1")
+    expect topic.text_at("arguments.items.0.text") == text
+    expect topic.json_at("arguments.items.0.named.items") == `["Ann"]`
   })
 }

@@ -1,7 +1,7 @@
 import tasks
 import server/scenarios { Reply, TestClient }
 import ./scene {
-  add_staff, grouped, letter_of, own_response, respondent, submission, with_consultation,
+  add_staff, evenings, grouped, letter_of, own_response, respondent, submission, with_consultation,
 }
 
 with scenarios
@@ -53,6 +53,44 @@ test "a supervisor's choice outlasts edits, but not a different letter" {
 
     expect bo.put(own_response, submission("Bo", letter_of("c"))).status() == 200
     expect grouped() == "1 | 2"
+  })
+}
+
+const villages: Str = "The mobile library is the only service that reaches the hill villages."
+
+test "a copy follows a lone letter that was joined to a campaign, unless that's withdrawn" {
+  with_consultation(() => {
+    sue = add_staff("sue", "supervisor")
+    for name in ["ann", "bo", "cy"] { _ = respondent(name, evenings) }
+    di = respondent("di", "{villages}\n\nYours, Di")
+    expect ask(sue, "1/join", `{"groups":[2]}`).status() == 200
+    is_withdrawn = each(false, true)
+    if is_withdrawn { expect di.delete(own_response).status() == 204 }
+
+    _ = respondent("ed", "{villages}\n\nYours, Ed")
+    if is_withdrawn {
+      expect grouped() == "1 2 3 | 5"
+    } else {
+      expect grouped() == "1 2 3 4 5"
+      shared = sue.get("/consultations/1/groups/1/text")
+      expect shared.int_at("items.size") == 2
+      expect shared.text_at("items.0.text") == evenings
+      expect shared.text_at("items.1.text") == villages
+    }
+  })
+}
+
+test "copies follow a join of two lone letters, and then a division" {
+  with_consultation(() => {
+    sue = add_staff("sue", "supervisor")
+    for i, text in [evenings, villages] { _ = respondent("early{i}", text) }
+    expect ask(sue, "1/join", `{"groups":[2]}`).status() == 200
+    for i, text in [evenings, villages] { _ = respondent("late{i}", text) }
+    expect grouped() == "1 2 3 4"
+
+    expect ask(sue, "1/divide", `{"move":{"paragraph":2}}`).status() == 201
+    _ = respondent("last", villages)
+    expect grouped() == "1 3 | 2 4 5"
   })
 }
 

@@ -152,7 +152,13 @@ fn Model.submit(edit self, person: Person, paragraphs: List<Text>, sent: Sent) {
   })
 
   loose = alike.filter(group => @members(group) is [only] and not only.is_pinned)
-  group = best else @new_group()
+  placed = @entries.filter(e => e.is_pinned and are_alike(paragraphs, e.paragraphs))
+  closest = placed.min_by(e => {
+    shared = common(paragraphs, e.paragraphs)
+    (-weight(shared), -shared.size, distinct(e.paragraphs).size, e.group)
+  })
+
+  group = best else closest?.group else @new_group()
   for edit entry in @entries {
     if loose.has(entry.group) { entry.group = group }
   }
@@ -250,9 +256,14 @@ fn World.take_step(edit self, consultation: Consultation, step: Step) {
       model.submit(person, paragraphs, sent)
       text = model.entry(person)?.text() else panic("it was just submitted")
       body = submission(person.full_name, text, sent.choice.name)
+      placed = model.entries.filter(e => e.is_pinned and e.person != person)
+      their_groups = placed.map(e => site.group_of(e.person))
       reply = @clients[person].put("{site.path}/response", body)
       expect reply.status() == if is_first { 201 } else { 200 }
       site.ids[person] = reply.int_at("id")
+
+      // Whatever the model says, nobody else that a supervisor placed has moved.
+      expect placed.map(e => site.group_of(e.person)) == their_groups
     }
     :withdraw(person) => if @clients.has(person) {
       expect @clients[person].delete("{site.path}/response").status()
@@ -430,19 +441,25 @@ fn World.check(self) {
   expect count_of("select count(*) from paragraph") == @models.sum(model => model.paragraphs().size)
 }
 
+fn World.open() -> World {
+  admin = logged_in("admin")
+  expect admin.post("/consultations", `{"title":"Buses"}`).int_at("id") == 2
+  var world = World {
+    sites: [Site { admin, path: "/consultations/1" }, Site { admin, path: "/consultations/2" }],
+    models: [Model {}, Model {}],
+  }
+
+  for edit site in world.sites {
+    for topic in Topic.all { site.add_topic(topic) }
+  }
+
+  world
+}
+
 test "the server agrees with a plain model" (letters: [Sent; 3], others: [Sent; 2], steps: Steps) {
   set_time_limit(5m)
   with_consultation(() => {
-    admin = logged_in("admin")
-    expect admin.post("/consultations", `{"title":"Buses"}`).int_at("id") == 2
-    var world = World {
-      sites: [Site { admin, path: "/consultations/1" }, Site { admin, path: "/consultations/2" }],
-      models: [Model {}, Model {}],
-    }
-
-    for edit site in world.sites {
-      for topic in Topic.all { site.add_topic(topic) }
-    }
+    var world = World.open()
 
     // Start with some responses and tags, so that most steps have something to act on.
     for i, sent in letters { world.take_step(:libraries, :submit(Person.all[i], sent)) }
@@ -456,6 +473,22 @@ test "the server agrees with a plain model" (letters: [Sent; 3], others: [Sent; 
 
     for (consultation, step) in steps {
       world.take_step(consultation, step)
+      world.check()
+    }
+  })
+}
+
+type Later = List<(Person, Sent)> where 1 <= it.size <= 4
+
+// The steps above seldom send a letter that's like just one side of a join.
+test "letters that follow a join go where the model puts them" (joined: [Sent; 2], later: Later) {
+  set_time_limit(5m)
+  with_consultation(() => {
+    var world = World.open()
+    for i, sent in joined { world.take_step(:libraries, :submit(Person.all[i], sent)) }
+    world.take_step(:libraries, :join(:ann, :bob))
+    for (person, sent) in later {
+      world.take_step(:libraries, :submit(person, sent))
       world.check()
     }
   })

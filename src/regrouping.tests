@@ -1,7 +1,8 @@
 import tasks
 import server/scenarios { Reply, TestClient }
 import ./scene {
-  add_staff, evenings, grouped, letter_of, own_response, respondent, submission, with_consultation,
+  add_staff, evenings, grouped, letter_of, own_response, respondent, signed_up, submission,
+  with_consultation,
 }
 
 with scenarios
@@ -91,6 +92,86 @@ test "copies follow a join of two lone letters, and then a division" {
     expect ask(sue, "1/divide", `{"move":{"paragraph":2}}`).status() == 201
     _ = respondent("last", villages)
     expect grouped() == "1 3 | 2 4 5"
+  })
+}
+
+fn group_of(staff: TestClient, response: Int) -> Int {
+  staff.get("/consultations/1/responses/{response}").int_at("group")
+}
+
+// Sends a letter, and places it in a new group beside an unrelated one, so that the group has no
+// shared text. A third letter stays behind. Returns the new group.
+fn place_with_stranger(sue: TestClient, name: Str, text: Str) -> Int {
+  texts = [copy text, "Hello from {name}.", "Goodbye from {name}."]
+  ids = List.filled_by(3, i => respondent("{name}{i}", texts[i]).get(own_response).int_at("id"))
+  groups = ids.map(id => group_of(sue, id))
+  expect ask(sue, "{groups[0]}/join", "\{\"groups\":{groups[1..]}}").status() == 200
+  ask(sue, "{groups[0]}/divide", "\{\"move\":\{\"responses\":{ids[..2]}}}").int_at("id")
+}
+
+test "among placed responses, a letter chooses as it does between groups" {
+  with_consultation(() => {
+    sue = add_staff("sue", "supervisor")
+    a = letter_of("a")
+    (older, newer, joins_newer) = each(
+      ("{a}\n\nYes.\n\nPlease.", letter_of("a b c d"), true),  // most long text shared
+      (copy a, "{a}\n\nYes.\n\nNo.", true),  // most paragraphs shared
+      ("{a}\n\nNo.", letter_of("a a a"), true),  // fewest distinct paragraphs
+      (copy a, letter_of("b b"), false),  // oldest group
+      (copy a, letter_of("longer c d e"), false),  // The newer shares more, but isn't alike.
+    )
+    first = place_with_stranger(sue, "ann", older)
+    second = place_with_stranger(sue, "bo", newer)
+    _ = respondent("cy", letter_of("a b longer") + "\n\nYes.\n\nPlease.")
+    expect group_of(sue, 7) == if joins_newer { second } else { first }
+  })
+}
+
+test "a tie goes to the oldest group, and not to the oldest response" {
+  with_consultation(() => {
+    sue = add_staff("sue", "supervisor")
+    for i, words in ["a", "b", "a", "c"] { _ = respondent("early{i}", letter_of(words)) }
+    expect ask(sue, "1/join", `{"groups":[2,3]}`).status() == 200
+    expect ask(sue, "1/divide", `{"move":{"responses":[1,2]}}`).status() == 201
+    _ = respondent("late", letter_of("a"))
+    expect grouped() == "1 2 | 3 4 5"
+  })
+}
+
+test "a group that's alike comes before a placed response that's closer" {
+  with_consultation(() => {
+    sue = add_staff("sue", "supervisor")
+    for name in ["ann", "bo"] { _ = respondent(name, letter_of("a")) }
+    _ = place_with_stranger(sue, "cy", letter_of("a b"))
+    _ = respondent("di", letter_of("a b"))
+    expect group_of(sue, 6) == group_of(sue, 1)
+  })
+}
+
+test "a letter that follows a placed response isn't placed itself" {
+  with_consultation(() => {
+    _ = place_with_stranger(add_staff("sue", "supervisor"), "ann", letter_of("a"))
+    _ = respondent("bo", letter_of("a b"))
+    _ = respondent("cy", letter_of("b"))
+    expect grouped() == "1 2 4 | 3 | 5"
+  })
+}
+
+test "copies end up in the joined group, whether they come before the join or after" {
+  with_consultation(() => {
+    sue = add_staff("sue", "supervisor")
+    for i, text in ["Yes.", villages] { _ = respondent("early{i}", text) }
+    (cy, di) = (signed_up("cy"), signed_up("di"))
+    statuses = simulate(
+      only: [],
+      () => tasks.all(
+        () => ask(sue, "1/join", `{"groups":[2]}`).status(),
+        () => cy.put(own_response, submission("Cy", "Yes.")).status(),
+        () => di.put(own_response, submission("Di", villages)).status(),
+      ),
+    )
+
+    expect statuses == (200, 201, 201) and grouped() == "1 2 3 4"
   })
 }
 

@@ -12,8 +12,6 @@
   sent in between.
 - **What ends a line?** Only a line feed, and not a lone carriage return or Unicode's line and
   paragraph separators.
-- **Should a join hold for later letters?** It only does through the group's shared text. If a
-  supervisor joins two lone letters that share nothing, a later copy of either starts its own group.
 - **Is quoted text part of a campaign?** Yes. Two letters that quote the same long question and answer
   "Yes" and "No" are grouped together until a supervisor divides them. Topic counts aren't affected.
 - **Should the public views be rate-limited?** They aren't, and they count afresh at each call. With
@@ -35,6 +33,7 @@
 7. Only I can replace or withdraw my response, only staff can tag, and only a supervisor can regroup.
 8. If I'm anonymous, the public is never shown my copy of a paragraph that has my name, or a word of
    it as README.md defines one.
+9. My submission never moves anyone else's response that a supervisor placed.
 
 ## Other rules
 - A line is blank if it has nothing visible. Toward a line's 100 letters and digits, a Korean syllable
@@ -52,7 +51,11 @@
 - A letter is compared with each group's shared text, or with its only response. Of the groups that
   are alike, it joins the one that it shares most long text with, then most paragraphs, then the one
   with the fewest paragraphs, then the oldest. Lone responses that are like it join too, unless a
-  supervisor placed them. If no group is alike, it starts its own.
+  supervisor placed them.
+- If no group is alike, a letter is compared with each current response that a supervisor placed,
+  other than one that it replaces. It chooses among those that are alike as it does among groups, and
+  joins that response's group, without counting as placed itself. If none is alike, it starts its own.
+- A join or a division places every response of the groups involved, including those that don't move.
 - A group's shared text is the paragraphs that two or more of its responses have. A response's other
   paragraphs are its additions.
 - A replacement stays in its group if it has the same paragraphs, or if a supervisor placed the old

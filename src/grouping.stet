@@ -25,8 +25,8 @@ fn Comparison.is_alike(self) -> Bool {
   @is_same() or (@common.weight > 0 and 2 * @common.weight >= min(@letter.weight, @other.weight))
 }
 
-// A group, compared by its shared text, or by its one response if that's all it has. It's loose if
-// it has one response, which no supervisor put there.
+// A group, compared by its shared text, by its only response, or by a response that a supervisor
+// put there. It's loose if it has one response, which no supervisor put there.
 pub data Candidate { group: Int, comparison: Comparison, is_loose: Bool }
 
 // The letter joins `group`, or starts its own. The `absorbed` groups are joined to that one.

@@ -51,7 +51,7 @@ pub fn find_place(
   }
 
   placement = grouping.place(candidates(edit tx, turn, letter, earlier?.response_id))
-  group = placement.group else add(edit tx, turn)
+  group = placement.group else follow_supervisor(edit tx, turn, letter) else add(edit tx, turn)
   tx.execute(access.merge_groups(turn, placement.absorbed, group))
   Place { group, is_pinned: false, left: left + placement.absorbed }
 }
@@ -130,6 +130,36 @@ fn candidates(edit tx: Tx, turn: Turn, letter: [Weighed], own_response: Int?) ->
     group by tally.group_id, size, is_pinned order by tally.group_id
     """)
 
+  as_candidates(letter, overlaps)
+}
+
+// Returns the group of the closest response that a supervisor placed, if any is like the letter. A
+// group's shared text may have nothing of such a response.
+fn follow_supervisor(edit tx: Tx, turn: Turn, letter: [Weighed]) -> Int? {
+  sendings = access.sendings(turn.consultation)
+  near = tx.all<Int>("""
+    select response_id from {access.memberships(turn.consultation)} where is_pinned
+      and response_id in (
+        select response_id from {sendings} where paragraph_id = any({clues(letter)}))
+    """)
+  if near.is_empty() { return none }
+
+  ids = letter.map(paragraph => paragraph.id)
+  overlaps = tx.all<Overlap>("""
+    select distinct group_id, false as is_loose, count(*) as paragraphs, sum(weight) as weight,
+      count(*) filter (where paragraph.id = any({ids})) as common_paragraphs,
+      coalesce(sum(weight) filter (where paragraph.id = any({ids})), 0) as common_weight
+    from (
+      select distinct response_id, group_id, paragraph_id from {sendings}
+      where response_id = any({near})) sent
+    join {access.editable_paragraphs(turn)} on paragraph.id = sent.paragraph_id
+    group by response_id, group_id order by group_id
+    """)
+
+  grouping.place(as_candidates(letter, overlaps)).group
+}
+
+fn as_candidates(letter: [Weighed], overlaps: [Overlap]) -> List<Candidate> {
   extent = extent_of(letter)
   overlaps.map(overlap => Candidate {
     group: overlap.group_id,

@@ -1,23 +1,24 @@
 # Notes
 
 ## Open questions
-- **Who is "a person"?** An account, named by an email address. The spec calls for no mail, so
-  addresses aren't confirmed and a forgotten password can't be reset. Someone with two addresses
-  counts twice, and a refused sign-up shows that an address has an account.
-- **Anonymous to whom?** To everyone, including analysts and supervisors. But staff read each letter
-  as it was sent, with any signature.
-- **What may a hidden letter give away?** Two things. Its sender is counted, so the public can tell
-  that somebody unnamed sent a tagged paragraph, and anyone who guesses one word for word can have it
-  shown by sending it too. And paragraph ids are serial, so their gaps show how many paragraphs were
-  sent in between.
-- **What ends a line?** Only a line feed, and not a lone carriage return or Unicode's line and
-  paragraph separators.
-- **Is quoted text part of a campaign?** Yes. Two letters that quote the same long question and answer
+- **Should one Chinese or Korean character count as a word of a name?** It's one letter, so it
+  doesn't. An anonymous "김 민수" or "王 伟" who signs with just the surname is still published, and so
+  is "山田太郎" as "山田", since that name has no space. Counting it would hide much more of their text.
+
+### Decided by the owner
+- **A person is an account,** named by an email address. The spec calls for no mail, so addresses
+  aren't confirmed and a forgotten password can't be reset. Someone with two addresses counts twice,
+  and a refused sign-up shows that an address has an account.
+- **Anonymity holds toward staff too.** But staff read each letter as it was sent, with any signature.
+- **A hidden letter gives away two things.** Its sender is counted, so the public can tell that
+  somebody unnamed sent a tagged paragraph, and whoever sends one can have their own copy shown, even
+  if they guessed it. And ids are serial, so their gaps show how many paragraphs were sent in between.
+- **Only a line feed ends a line,** and not a lone carriage return or Unicode's line and paragraph
+  separators.
+- **Quoted text counts toward grouping.** Two letters that quote the same long question and answer
   "Yes" and "No" are grouped together until a supervisor divides them. Topic counts aren't affected.
-- **Should the public views be rate-limited?** They aren't, and they count afresh at each call. With
-  23,000 responses and 24 topics, 40 calls at once to the list of topics delayed others by a second.
-- **When is an argument published?** As soon as it's tagged. There's no separate approval.
-- **Does a consultation close?** The spec gives no deadline, so none does.
+- **Rate limits on public views are left to the operator.**
+- **Tagging publishes at once, and consultations don't close.**
 
 ## Rules that must always hold
 1. I count once in a topic, however many times I submit, however my letter is cut and however many of

@@ -90,6 +90,12 @@ wrapping is read as paragraphs, and short paragraphs with no blank lines between
 
 A response can have 100,000 bytes and 1,000 paragraphs. NOTES.md says how letters are matched.
 
+## Warnings
+- **A tagged confidential paragraph can be confirmed by guessing it.** Whoever sends the same words
+  can have their own copy shown in the topic, with a count that includes the confidential sender.
+- **The public views have no rate limit,** and count afresh at each call, so put one in front of the
+  server. With 23,000 responses and 24 topics, 40 calls at once delayed others by a second.
+
 ## What's proved, checked and tested
 **Proved**, for every input:
 - A letter is cut at the blank lines between its paragraphs, between the lines of a run that has a
@@ -106,11 +112,12 @@ A response can have 100,000 bytes and 1,000 paragraphs. NOTES.md says how letter
   account. A withdrawal that succeeds has run the step that erases that response. It has removed a
   respondent's account exactly if it then found no other response. Deleting an account runs that
   step for each response that was found.
-- Given how a letter compares with each group that was found, it joins one exactly when one is like
+- Given how a letter compares with each group that was found, one is chosen exactly when one is like
   it, and no group that's like it shares more. Short paragraphs in common aren't enough, unless the
   texts have just the same paragraphs. The only other groups that it brings along are those that were
-  found to be a lone response that no supervisor placed. Finding and measuring the groups, and
-  the threshold for being alike, are only tested.
+  found to be a lone response that no supervisor placed. Finding and measuring the groups, the
+  threshold for being alike, and turning to the responses that a supervisor placed when no group is
+  alike, are only tested.
 
 The proofs stop at the SQL. They can't see which rows a statement reads or changes, so the rules about
 rows are checked or tested.
@@ -131,7 +138,8 @@ argument has no more supporters than its topic has respondents.
 - Which parts are the same paragraph, and bringing stored letters up to date after an upgrade.
 - That each count is exact, that a withdrawal leaves other people's responses and tags alone, whose
   wording is shown, tags, regrouping and roles. A plain model predicts the paragraphs, responses,
-  groups and topic views after each generated write, in two consultations.
+  groups and topic views after each generated write, in two consultations. After each submission, it
+  also checks that nobody else whom a supervisor placed has moved.
 - That the views follow the marks, and hide names. Scenes are played twice, with different hidden
   names, confidential words or signatures, and every route has to give outsiders the same replies.
   That doesn't cover timing, or the two things that NOTES.md says a hidden letter gives away.

@@ -99,6 +99,16 @@ def largest_letters(admin, tokens):
     call("POST", f"{path}/join", admin, {"groups": [apart["id"]]})
     assert call("GET", f"{base}/responses/{ids[7]}", admin)["text"] == letter(8)
     assert call("GET", tag_most_sent(base, admin, 50))["respondents"] == 50
+
+    # This has 1,000 lines and no blank one, and is only like what one placed response added.
+    added = letter(8).split("\n\n")[1::2]
+    pasted = "\n".join(added + [f"{n:03} " + "ü" * 48 for n in range(499)] + ["x" * 101])
+    assert len(pasted.encode()) == 100_000
+    follower = call("GET", f"{base}/responses/{submit(base, tokens[51], 51, pasted, status=200)}", admin)
+    assert (follower["group"], len(follower["shared"]), follower["text"]) == (group["id"], 500, pasted)
+    submit(base, tokens[50], 50, "a\n" * 50_000, status=200)
+    too_many = {"name": "Bo", "publication": "named", "text": "a\n" * 49_949 + "x" * 102}
+    call("PUT", f"{base}/response", tokens[50], too_many, status=400)
     for token in tokens[:52]:
         call("DELETE", f"{base}/response", token, status=204)
     report("Largest letters")

@@ -78,8 +78,7 @@ pub fn letter_of(words: Str) -> Text { words.words().map(word => paragraph_on(wo
 pub fn paragraph_on(word: Str) -> Text { "I ask the minister to think again about matter {word}." }
 
 // This has too many letters to be a line of wrapped text.
-pub const wide_line: Str =
-  "I am writing to object to the proposed closure of the maternity unit at Northfield Hospital, which serves over 3,000 families each year."
+pub const wide_line: Str = "I am writing to object to the proposed closure of the maternity unit at Northfield Hospital, which serves over 3,000 families each year."
 
 pub const evenings: Str = "The library must stay open in the evenings, when people can use it."
 

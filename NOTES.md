@@ -1,9 +1,11 @@
 # Notes
 
 ## Open questions
-- **Should one Chinese or Korean character count as a word of a name?** It's one letter, so it
-  doesn't. An anonymous "김 민수" or "王 伟" who signs with just the surname is still published, and so
-  is "山田太郎" as "山田", since that name has no space. Counting it would hide much more of their text.
+- **What should `?like=` call a word in Chinese, Japanese, Korean or Thai?** Spaces separate words,
+  but in those scripts they don't tell paragraphs apart. So if copies of a paragraph are spaced
+  differently, its words are those of the copy that was stored first. And a clause with no spaces is
+  one word, so few of its rewordings are found. Counting each character would find more, and more that
+  are unrelated.
 
 ### Decided by the owner
 - **A person is an account,** named by an email address. The spec calls for no mail, so addresses
@@ -13,6 +15,7 @@
 - **A hidden letter gives away two things.** Its sender is counted, so the public can tell that
   somebody unnamed sent a tagged paragraph, and whoever sends one can have their own copy shown, even
   if they guessed it. And ids are serial, so their gaps show how many paragraphs were sent in between.
+- **One Chinese or Korean character isn't a word of a name.**
 - **Only a line feed ends a line,** and not a lone carriage return or Unicode's line and paragraph
   separators.
 - **Quoted text counts toward grouping.** Two letters that quote the same long question and answer
@@ -35,6 +38,10 @@
 8. If I'm anonymous, the public is never shown my copy of a paragraph that has my name, or a word of
    it as README.md defines one.
 9. My submission never moves anyone else's response that a supervisor placed.
+10. I count once in a point, however many of its paragraphs I sent, and only while my current response
+    has one.
+11. No point outlasts its last paragraph.
+12. The public is never shown a point that only confidential responses support.
 
 ## Other rules
 - A line is blank if it has nothing visible. Toward a line's 100 letters and digits, a Korean syllable
@@ -45,7 +52,15 @@
 - A name, or a word of it, is found whatever its case, accents, spaces and punctuation. One that isn't
   all ASCII is also found inside a longer word. That can keep back a paragraph that isn't signed, as
   when Asa writes "as a". Symbols such as "+" separate a name's words too, and digits aren't letters.
-- An argument is one tagged paragraph. A reworded paragraph is another argument.
+- An argument is a point, or a tagged paragraph that's in none of that topic's points.
+- A summary is shown as it was typed. Spaces, invisible characters and control characters aren't
+  "something visible". Repeats count toward a request's 1,000 paragraphs.
+- A summary is compared with paragraphs and other summaries only when it's written. So a new point
+  can't take the summary of one that it would empty, and once somebody has sent a summary's words,
+  rewording the point to those same words is refused.
+- A request about a point that has several faults gets 400 before 404, and 404 before 409.
+- For `?like=`, numbers are words, accents count, and "don't" is two words. A line break separates
+  words, except in a script that's written without spaces.
 - Two texts are alike if the long paragraphs that they share make up half of the shorter one's long
   paragraphs, by size, or if they have just the same paragraphs. A long one has 40 bytes or more, not
   counting spaces beside punctuation.
@@ -65,9 +80,10 @@
 - A shared paragraph is shown in the wording of the earliest respondent whose copy the reader may see.
   A replacement keeps its sender's place in that order. Controls for the direction of text are left
   out of any paragraph that's shown apart from its letter.
-- When an upgrade changes these rules, stored letters get the new ones for signatures and for which
-  paragraphs are the same. They keep their cuts, groups and tags until they're sent again. A new copy
-  or a replacement that's cut differently has other paragraphs, so it doesn't get those tags.
+- When an upgrade changes these rules, stored letters get the new ones for signatures, for words and
+  for which paragraphs are the same. They keep their cuts, groups and tags until they're sent again. A
+  new copy or a replacement that's cut differently has other paragraphs, so it doesn't get those tags.
+  If two paragraphs become one, it's in a point wherever either was, but only one in each topic.
 - A paragraph's tags go when nobody sends it any more, and don't return if it's sent again.
 - Withdrawing a last response also deletes the account, unless it's staff's. Withdrawal deletes rows,
   so it doesn't reach the database's backups or the random account ids in the server's log.

@@ -81,6 +81,8 @@ Everyone is counted, whatever their `publication`:
 Spaces and punctuation separate a name's words, and only a word of two or more letters counts. So
 "Dr Ann M. Smith" is found in "Yours, Ann" and "A. Smith", but not in "ward M" or "annual". That also
 hides some of what a May or a Green writes. Counts, and other people's copies, aren't affected.
+One Chinese or Korean character isn't a word of a name, so an anonymous "김 민수" or "王 伟" who signs
+with just the surname is published. So is "山田太郎" as "山田", since that name has no space.
 **A nickname, an address or a phone number isn't found,** so analysts should look before they tag.
 
 Blank lines separate paragraphs. But if any line in a run of lines that aren't blank has more than 100

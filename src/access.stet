@@ -81,6 +81,14 @@ pub Topics is row_ids.Table {
 pub type Tags {}
 Tags is tables.Shared { name = "tag" }
 
+pub type Points {}
+Points is tables.Shared { name = "point" }
+
+pub Points is row_ids.Table {
+  Key = Int
+  fn column() -> row_ids.Column { Points.whole().ids_in("id") }
+}
+
 // ## Reading
 
 pub fn consultations() -> sql.Rows<Consultations> { Consultations.rows().read_only() }
@@ -91,6 +99,10 @@ pub fn topics(consultation: Int) -> sql.Rows<Topics> {
 
 pub fn tags(consultation: Int) -> sql.Rows<Tags> {
   Tags.rows().where("consultation_id = {consultation}").read_only()
+}
+
+pub fn points(_: Analyst, consultation: Int) -> sql.Rows<Points> {
+  Points.rows().where("consultation_id = {consultation}").read_only()
 }
 
 pub fn own_responses(me: SignedIn<Text>) -> sql.Rows<Responses> {
@@ -219,9 +231,21 @@ pub fn editable_paragraphs(turn: Turn) -> sql.Writable<Paragraphs, sql.Everyone>
   Paragraphs.rows().restrict_to("consultation_id = {turn.consultation}")
 }
 
-pub fn unsent_paragraphs(turn: Turn) -> sql.Writable<Paragraphs, sql.Everyone> {
-  editable_paragraphs(turn)
+// Removes those of the paragraphs that nobody sends any more, with their tags, and any point that
+// has no others.
+pub fn remove_unsent_paragraphs(edit tx: Tx, turn: Turn, paragraphs: [Int]) {
+  if paragraphs.is_empty() { return }
+  unsent = editable_paragraphs(turn)
     .where("not exists (select 1 from {Parts.rows()} where part.paragraph_id = paragraph.id)")
+  tx.execute("delete from {unsent} where id = any({paragraphs})")
+  remove_empty_points(edit tx, turn)
+}
+
+pub fn remove_empty_points(edit tx: Tx, turn: Turn) {
+  tx.execute("""
+    delete from {Points.rows()} where consultation_id = {turn.consultation}
+      and not exists (select 1 from {Tags.rows()} where tag.point_id = point.id)
+    """)
 }
 
 pub fn editable_groups(turn: Turn) -> sql.Writable<Groups, sql.Everyone> {
@@ -250,6 +274,10 @@ pub fn editable_topics(_: Analyst, turn: Turn) -> sql.Writable<Topics, sql.Every
 
 pub fn editable_tags(_: Analyst, turn: Turn) -> sql.Writable<Tags, sql.Everyone> {
   Tags.rows().restrict_to("consultation_id = {turn.consultation}")
+}
+
+pub fn editable_points(_: Analyst, turn: Turn) -> sql.Writable<Points, sql.Everyone> {
+  Points.rows().restrict_to("consultation_id = {turn.consultation}")
 }
 
 pub fn editable_consultations(_: Supervisor) -> sql.Writable<Consultations, sql.Everyone> {

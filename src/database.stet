@@ -156,5 +156,33 @@ pub Migrations is db.Schema {
     // An older build would publish a paragraph that has only part of its sender's name.
     db.step("reread_for_words_of_names", "update consultation set is_stale = true")
       .block_rollback(),
+
+    // A paragraph is in a point by way of its tag, so it's in at most one of a topic's, and leaves
+    // that when it's untagged. An older build would quote it, and leave empty points behind.
+    db.step(
+      "create_point",
+      """
+        create table point (
+          id bigserial primary key,
+          consultation_id bigint not null,
+          topic_id bigint not null,
+          summary text not null,
+          fingerprint bytea not null,
+          constraint one_point_per_summary unique (topic_id, fingerprint),
+          unique (topic_id, id),
+          foreign key (consultation_id, topic_id)
+            references topic (consultation_id, id) on delete cascade);
+        create index point_by_consultation on point (consultation_id);
+        alter table tag add column point_id bigint,
+          add constraint point_is_in_topic foreign key (topic_id, point_id)
+            references point (topic_id, id) on delete cascade;
+        create index tag_by_point on tag (point_id)
+        """,
+    ).block_rollback(),
+    db_rules.always(
+      "point_has_paragraph",
+      "point",
+      "exists (select 1 from tag where point_id = point.id)",
+    ),
   ]
 }

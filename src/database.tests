@@ -90,6 +90,18 @@ test "the database refuses marks that disagree with the sender's choice" {
   })
 }
 
+test "the database refuses an empty point, or one with another topic's tag" {
+  with_consultation(() => {
+    _ = respondent("ann", "One.")
+    admin = scene.logged_in("admin")
+    for name in ["Hours", "Books"] { expect scene.add_topic(admin, name).status() == 201 }
+    expect scene.add_point(admin, "A number.", [1]).status() == 201
+    expect breaks("point_has_paragraph", "delete from tag")
+    expect breaks("point_has_paragraph", "update tag set point_id = null")
+    expect breaks("point_is_in_topic", "update tag set topic_id = 2")
+  })
+}
+
 type Piece = word | accented | space | line_break | comma | invisible | accent | percent
 
 table Piece.text(self) -> Str {

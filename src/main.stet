@@ -15,6 +15,7 @@ import ./access { Role }
 import ./accounts
 import ./consultations
 import ./database
+import ./points
 import ./topics
 import ./tagging
 import ./regrouping
@@ -41,6 +42,7 @@ fn add_routes(edit router: http.Router<Text>) {
   reading.add_routes(edit router)
   regrouping.add_routes(edit router)
   tagging.add_routes(edit router)
+  points.add_routes(edit router)
   topics.add_routes(edit router)
   router.health("/healthz", () => true)
 }

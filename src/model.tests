@@ -222,7 +222,7 @@ fn Site.regroup(self, person: Person, action: Str, body: Str) -> Int {
   @admin.post("{@path}/groups/{@group_of(person)}/{action}", body).status()
 }
 
-data Listed is Json { id: Int, text: Text, senders: Int, topics: List<Int> }
+data Listed is Json { id: Int, text: Text, senders: Int, topics: List<Int>, points: List<Int> }
 
 fn Site.listed_paragraphs(self) -> List<Listed> {
   json.decode_strict<List<Listed>>(@admin.get("{@path}/paragraphs").json_at("items"))
@@ -329,6 +329,7 @@ fn check_paragraphs(site: Site, model: Model) -> Map<Text, Int> {
       .filter(topic => model.tags.has((topic, paragraph)))
       .map(t => site.topics[t])
       .sorted(),
+    points: [],
   })
 
   expect listed == expected.sorted_by(each => (-each.senders, -each.id))

@@ -98,3 +98,24 @@ pub fn add_topic(analyst: TestClient, name: Str) -> Reply {
 pub fn tag_path(topic: Int, paragraph: Int) -> Text {
   "/consultations/1/topics/{topic}/arguments/{paragraph}"
 }
+
+// Four wordings of one point, and a summary of it.
+pub const unit_38: Str = "The nearest unit is 38 miles from here."
+pub const no_car: Str = "The nearest unit is 38 miles from here. I have no car."
+pub const ward_40: Str = "The nearest ward is 40 miles from here."
+pub const closest_ward: Str = "The closest ward is 40 miles from here."
+pub const journey: Str = "The journey is too long."
+
+pub fn new_point(summary: Str, paragraphs: [Int]) -> Text {
+  json.object().put("summary", summary).put("paragraphs", paragraphs).finish()
+}
+
+pub fn add_point(analyst: TestClient, summary: Str, paragraphs: [Int], topic: Int = 1) -> Reply {
+  analyst.post("/consultations/1/topics/{topic}/points", new_point(summary, paragraphs))
+}
+
+// The ids of the paragraphs that a query such as "untagged=true" lists in consultation 1.
+pub fn listed(analyst: TestClient, query: Str) -> List<Int> {
+  reply = analyst.get("/consultations/1/paragraphs?{query}")
+  List.filled_by(reply.int_at("items.size"), at => reply.int_at("items.{at}.id"))
+}

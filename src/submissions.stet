@@ -144,7 +144,7 @@ fn submit(me: SignedIn<Text>, edit tx: Tx, consultation: Int, sent: Submission) 
   }))
 
   // This comes after the new parts, so that a paragraph that's in both letters stays the same one.
-  tx.execute("delete from {access.unsent_paragraphs(turn)} where id = any({replaced})")
+  access.remove_unsent_paragraphs(edit tx, turn, replaced)
   groups.remove_if_empty(edit tx, turn, place.left)
   http.json(if earlier is none { 201 } else { 200 }, json.object().put("id", id).finish())
 }

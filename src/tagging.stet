@@ -21,8 +21,15 @@ pub fn add_routes(edit router: http.Router<Text>) {
   router.change("DELETE /consultations/:consultation/topics/:topic/arguments/:paragraph", untag)
 }
 
-data Paragraph is Json, Row { id: Int, text: Text, senders: Int, topics: List<Int> }
-data Filter is http.Query { untagged: Bool = false }
+data Paragraph is Json, Row {
+  id: Int,
+  text: Text,
+  senders: Int,
+  topics: List<Int>,
+  points: List<Int>,
+}
+
+data Filter is http.Query { untagged: Bool = false, point: Int? = none }
 
 // The most widely sent come first, since tagging those covers the most people.
 fn list_paragraphs(
@@ -34,9 +41,11 @@ fn list_paragraphs(
 ) -> Page<Paragraph> {
   consultations.check_exists(edit tx, consultation)
   tags = access.tags(consultation)
-  rows: sql.Rows<Paragraph> = """
+  var rows: sql.Rows<Paragraph> = """
     select id, senders,
       array(select topic_id from {tags} where paragraph_id = sent.id order by topic_id) as topics,
+      array(select point_id from {tags} where paragraph_id = sent.id and point_id is not null
+        order by point_id) as points,
       (select text from {access.wordings(analyst, consultation)} where paragraph_id = sent.id
         order by response_id, position limit 1) as text
     from (
@@ -44,6 +53,13 @@ fn list_paragraphs(
       from {access.sendings(consultation)} group by paragraph_id) sent
     where not ({filter.untagged} and exists (select 1 from {tags} where paragraph_id = sent.id))
     """
+
+  if filter.point is some(point) {
+    points = access.points(analyst, consultation)
+    _ = error.found(tx.one<Int>("select id from {points} where id = {point}"))
+    rows = rows.where("id in (select paragraph_id from {tags} where point_id = {point})")
+  }
+
   var page = tx.page<Paragraph>(rows, "senders desc, id desc", paging.page())
   for edit item in page.items { item.text = letter.quoted(item.text) }
   page
@@ -83,6 +99,8 @@ fn tag(analyst: Analyst, edit tx: Tx, consultation: Int, topic: Int, paragraph: 
 }
 
 fn untag(analyst: Analyst, edit tx: Tx, consultation: Int, topic: Int, paragraph: Int) {
-  tags = access.editable_tags(analyst, access.take_turn(edit tx, consultation))
+  turn = access.take_turn(edit tx, consultation)
+  tags = access.editable_tags(analyst, turn)
   tx.must_change("delete from {tags} where topic_id = {topic} and paragraph_id = {paragraph}")
+  access.remove_empty_points(edit tx, turn)
 }

@@ -15,7 +15,8 @@ test "a paragraph is listed and tagged once, for all who sent it" {
     for _ in 0..2 { expect al.put(tag_path(1, 1), "").status() == 204 }
 
     first = al.get("{all_paragraphs}?limit=1")
-    expect first.json_at("items") == `[{"id":1,"text":"Keep it open.","senders":2,"topics":[1]}]`
+    expect first.json_at("items")
+      == `[{"id":1,"text":"Keep it open.","senders":2,"topics":[1],"points":[]}]`
     expect al.get("{all_paragraphs}?after={first.text_at("next")}").text_at("items.0.text")
       == "Mine."
     expect al.get("{all_paragraphs}?untagged=true").int_at("items.size") == 1

@@ -78,6 +78,6 @@ fn erase_response(edit tx: Tx, sender: Sender, consultation: Int) {
   (response, parts) = (access.editable_response(turn, sender), access.editable_parts(turn, sender))
   sent = tx.execute_all<Int>("delete from {parts} where true returning paragraph_id")
   group = error.found(tx.execute_one<Int>("delete from {response} where true returning group_id"))
-  tx.execute("delete from {access.unsent_paragraphs(turn)} where id = any({sent})")
+  access.remove_unsent_paragraphs(edit tx, turn, sent)
   groups.remove_if_empty(edit tx, turn, [group])
 }

@@ -1,0 +1,102 @@
+// Analysts gather paragraphs that say the same thing into a point, which a topic's view reports
+// once, by their own summary.
+import error
+import json { Json }
+import sha256
+import sql { Row }
+import unicode
+import server/db { Tx }
+import server/http { Created }
+import server/row
+import server/row_ids { Id }
+import server/verbs { Verbs }
+import ./access { Analyst, Points, Turn }
+import ./letter
+
+pub fn add_routes(edit router: http.Router<Text>) {
+  router.change("POST /consultations/:consultation/topics/:topic/points", add)
+}
+
+type Summary = Text
+  where it.char_count() <= 500 and is_visible(it),
+    "must be 1 to 500 characters, with something visible"
+
+fn is_visible(text: Str) -> Bool {
+  unicode.split_where(text, c => c.is_unsafe_to_print()).any(piece => not letter.is_blank(piece))
+}
+
+type ParagraphIds = List<Int> where 1 <= it.size <= 1_000, "must list 1 to 1,000 paragraphs"
+
+data NewPoint is Json { summary: Summary, paragraphs: ParagraphIds }
+data Point is Json, Row { id: Id<Points>, summary: Text }
+
+fn add(
+  analyst: Analyst,
+  edit tx: Tx,
+  consultation: Int,
+  topic: Int,
+  new: NewPoint,
+) -> Created<Point> {
+  turn = access.take_turn(edit tx, consultation)
+  _ = error.found(tx.one<Int>("select id from {access.topics(consultation)} where id = {topic}"))
+  check_paragraphs_exist(edit tx, turn, new.paragraphs)
+  fingerprint = unused_fingerprint(analyst, edit tx, turn, topic, new.summary)
+  point = row.required(tx.execute_one<Point>("""
+    insert into {access.editable_points(analyst, turn)}
+      (consultation_id, topic_id, summary, fingerprint)
+    values ({consultation}, {topic}, {new.summary}, {fingerprint}) returning *
+    """))
+  move_into(analyst, edit tx, turn, topic, point.id.value, new.paragraphs)
+  Created(point)
+}
+
+// Fails with 404 unless they're all in the consultation.
+fn check_paragraphs_exist(edit tx: Tx, turn: Turn, ids: [Int]) {
+  found = tx.all<Int>("select id from {access.editable_paragraphs(turn)} where id = any({ids})")
+  if Set.of(found) != Set.of(ids) { fail error.not_found() }
+}
+
+// Fails with 409 if the summary is another point's, or is somebody's paragraph, which would outlast
+// their withdrawal.
+fn unused_fingerprint(
+  analyst: Analyst,
+  edit tx: Tx,
+  turn: Turn,
+  topic: Int,
+  summary: Str,
+) -> [u8; 32] {
+  fingerprint = sha256.sha256(letter.key_of(summary))
+  paragraphs = access.editable_paragraphs(turn)
+  if tx.one<Int>("select id from {paragraphs} where fingerprint = {fingerprint}") is not none {
+    fail error.conflict("a summary can't be a paragraph that somebody sent", code: "quotation")
+  }
+
+  twin = tx.one<Int>("""
+    select id from {access.points(analyst, turn.consultation)}
+    where topic_id = {topic} and fingerprint = {fingerprint}
+    """)
+  if twin is not none {
+    fail error.conflict("another point in the topic has that summary", code: "taken")
+  }
+
+  fingerprint
+}
+
+data NewTag is Row { consultation_id: Int, topic_id: Int, paragraph_id: Int }
+
+// Tags the paragraphs, and takes them from any other point in the topic.
+fn move_into(analyst: Analyst, edit tx: Tx, turn: Turn, topic: Int, point: Int, paragraphs: [Int]) {
+  tags = access.editable_tags(analyst, turn)
+  new = paragraphs.map(id => NewTag {
+    consultation_id: turn.consultation,
+    topic_id: topic,
+    paragraph_id: id,
+  })
+
+  _ = tx.insert_all(tags, new, on_conflict: "(topic_id, paragraph_id) do nothing")
+  tx.execute("""
+    update {tags} set point_id = {point}
+    where topic_id = {topic} and paragraph_id = any({paragraphs})
+    """)
+  access.remove_empty_points(edit tx, turn)
+}

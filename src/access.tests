@@ -19,6 +19,13 @@ fn set_up_respondent(name: Str) -> Customer {
   expect analyst.put(tag_path(topic, paragraph), "").status() == 204
   expect analyst.get("{tag_path(topic, paragraph)}/supporters").status() == 200
 
+  // Their paragraph is a point in a second topic.
+  points = "/consultations/1/topics/{add_topic(analyst, "Points {id}").int_at("id")}/points"
+  point = analyst.post(points, scene.new_point("Point {id}", [paragraph])).int_at("id")
+  expect analyst.post("{points}/{point}/paragraphs", "\{\"paragraphs\":[{paragraph}]}").status()
+    == 204
+  expect scene.listed(analyst, "point={point}") == [paragraph]
+
   // The test can't make up a working division or join, so show it one of each.
   _ = respondent("neighbor{id}", letter_of("a"))
   group = "/consultations/1/groups/{analyst.get("/consultations/1/responses/{id}").int_at("group")}"

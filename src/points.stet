@@ -15,6 +15,9 @@ import ./letter
 
 pub fn add_routes(edit router: http.Router<Text>) {
   router.change("POST /consultations/:consultation/topics/:topic/points", add)
+  router.change("POST /consultations/:consultation/topics/:topic/points/:point/paragraphs", gather)
+  router.change("PUT /consultations/:consultation/topics/:topic/points/:point", reword)
+  router.change("DELETE /consultations/:consultation/topics/:topic/points/:point", remove)
 }
 
 type Summary = Text
@@ -50,6 +53,53 @@ fn add(
   Created(point)
 }
 
+data Gathering is Json { paragraphs: ParagraphIds }
+
+fn gather(
+  analyst: Analyst,
+  edit tx: Tx,
+  consultation: Int,
+  topic: Int,
+  point: Int,
+  more: Gathering,
+) {
+  turn = access.take_turn(edit tx, consultation)
+  check_point_exists(analyst, edit tx, turn, topic, point)
+  check_paragraphs_exist(edit tx, turn, more.paragraphs)
+  move_into(analyst, edit tx, turn, topic, point, more.paragraphs)
+}
+
+data NewSummary is Json { summary: Summary }
+
+fn reword(
+  analyst: Analyst,
+  edit tx: Tx,
+  consultation: Int,
+  topic: Int,
+  point: Int,
+  new: NewSummary,
+) {
+  turn = access.take_turn(edit tx, consultation)
+  check_point_exists(analyst, edit tx, turn, topic, point)
+  fingerprint = unused_fingerprint(analyst, edit tx, turn, topic, new.summary, rewording: point)
+  tx.execute("""
+    update {access.editable_points(analyst, turn)}
+    set summary = {new.summary}, fingerprint = {fingerprint} where id = {point}
+    """)
+}
+
+// Its tags go with it, by their foreign key.
+fn remove(analyst: Analyst, edit tx: Tx, consultation: Int, topic: Int, point: Int) {
+  points = access.editable_points(analyst, access.take_turn(edit tx, consultation))
+  tx.must_change("delete from {points} where topic_id = {topic} and id = {point}")
+}
+
+// Fails with 404 unless it's in the topic.
+fn check_point_exists(analyst: Analyst, edit tx: Tx, turn: Turn, topic: Int, point: Int) {
+  points = access.points(analyst, turn.consultation)
+  _ = error.found(tx.one<Int>("select id from {points} where topic_id = {topic} and id = {point}"))
+}
+
 // Fails with 404 unless they're all in the consultation.
 fn check_paragraphs_exist(edit tx: Tx, turn: Turn, ids: [Int]) {
   found = tx.all<Int>("select id from {access.editable_paragraphs(turn)} where id = any({ids})")
@@ -64,6 +114,7 @@ fn unused_fingerprint(
   turn: Turn,
   topic: Int,
   summary: Str,
+  rewording: Int? = none,
 ) -> [u8; 32] {
   fingerprint = sha256.sha256(letter.key_of(summary))
   paragraphs = access.editable_paragraphs(turn)
@@ -75,7 +126,7 @@ fn unused_fingerprint(
     select id from {access.points(analyst, turn.consultation)}
     where topic_id = {topic} and fingerprint = {fingerprint}
     """)
-  if twin is not none {
+  if twin is not none and twin != rewording {
     fail error.conflict("another point in the topic has that summary", code: "taken")
   }
 

@@ -164,21 +164,35 @@ pub fn wordings(_: Analyst, consultation: Int) -> sql.Rows<Wording> {
 
 // The copies that a topic's view may quote. Staff may read them all.
 pub fn quotable_wordings(reader: Reader, consultation: Int) -> sql.Rows<Wording> {
-  reads_all = reader.caller is some(caller) and is_staff(caller.role)
   """
     select response_id, group_id, position, paragraph_id, text
     from {Parts.rows()} join {Responses.rows()} on response.id = part.response_id
-    where consultation_id = {consultation} and (is_public or {reads_all})
+    where consultation_id = {consultation} and (is_public or {reads_all(reader)})
     """
 }
 
+// The points that a topic's view may show. A summary is an analyst's words, so this goes by each
+// supporter's choice, and not by whether their copy is public. Staff may read them all.
+pub fn visible_points(reader: Reader, consultation: Int) -> sql.Rows<Points> {
+  Points.rows()
+    .where("""
+      consultation_id = {consultation} and ({reads_all(reader)} or exists (
+        select 1 from {Tags.rows()} join {Parts.rows()} on part.paragraph_id = tag.paragraph_id
+          join {Responses.rows()} on response.id = part.response_id
+        where tag.point_id = point.id and response.publication in ('named', 'anonymous')))
+      """)
+    .read_only()
+}
+
+fn reads_all(reader: Reader) -> Bool { reader.caller is some(caller) and is_staff(caller.role) }
+
 pub data Supporter is Row { response_id: Int, name: Text }
 
-// Those who sent the paragraph and chose to be named.
-pub fn named_supporters(paragraph: Int) -> sql.Rows<Supporter> {
+// Those who sent any of the paragraphs and chose to be named.
+pub fn named_supporters(paragraphs: [Int]) -> sql.Rows<Supporter> {
   """
     select id as response_id, name from {Responses.rows()} where publication = 'named'
-      and id in (select response_id from {Parts.rows()} where paragraph_id = {paragraph})
+      and id in (select response_id from {Parts.rows()} where paragraph_id = any({paragraphs}))
     """
 }
 

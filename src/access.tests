@@ -24,6 +24,7 @@ fn set_up_respondent(name: Str) -> Customer {
   point = analyst.post(points, scene.new_point("Point {id}", [paragraph])).int_at("id")
   expect analyst.post("{points}/{point}/paragraphs", "\{\"paragraphs\":[{paragraph}]}").status()
     == 204
+  expect analyst.get("{points}/{point}/supporters").status() == 200
   expect scene.listed(analyst, "point={point}") == [paragraph]
 
   // The test can't make up a working division or join, so show it one of each.

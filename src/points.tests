@@ -27,6 +27,24 @@ fn send_reword(analyst: TestClient, point: Int, summary: Str, topic: Str = view)
   analyst.put("{topic}/points/{point}", json.object().put("summary", summary).finish()).status()
 }
 
+data Names is json.Json { items: List<Text> }
+data Shown is json.Json { point: Int?, paragraph: Int?, supporters: Int, named: Names }
+
+// A topic's view in short, as in "3 | point 1: 2 Ann Bo | paragraph 4: 1". The first number is its
+// respondents.
+fn outline(reader: TestClient, path: Str = view) -> Text {
+  topic = reader.get(path)
+  var text = "{topic.int_at("respondents")}"
+  for argument in json.decode<List<Shown>>(topic.json_at("arguments.items")) {
+    if argument.point is some(id) { text.add(" | point {id}") }
+    if argument.paragraph is some(id) { text.add(" | paragraph {id}") }
+    text.add(": {argument.supporters}")
+    for name in argument.named.items { text.add(" {name}") }
+  }
+
+  text
+}
+
 test "a point needs an analyst, words of their own and paragraphs of its consultation" {
   with_topic(al => {
     _ = respondent("Ann", unit_38, "confidential")
@@ -45,7 +63,7 @@ test "a point needs an analyst, words of their own and paragraphs of its consult
 
     made = add_point(al, journey, [2, 2])
     expect made.status() == 201 and made.body == `{"id":1,"summary":"The journey is too long."}`
-    expect listed(al, "point=1") == [2]
+    expect listed(al, "point=1") == [2] and outline(anonymous()) == "1 | point 1: 1 Bo"
     expect al.get("/consultations/2/paragraphs?point=1").status() == 404
     expect send_reword(al, 1, journey) == 204
     for same in [journey, "the journey\nis too  long ."] {
@@ -159,5 +177,130 @@ test "a refused request leaves every point and tag as it was" {
     }
 
     expect scene.all_rows() == before
+  })
+}
+
+// ## In a topic's view
+
+test "a point is one argument, and counts each person who now sends any of its paragraphs" {
+  with_topic(al => {
+    ann = respondent("Ann", unit_38)
+    _ = respondent("Bo", "{unit_38}\n\n{no_car}")
+    _ = respondent("Cy", ward_40, "anonymous")
+
+    // Bo's copy of paragraph 1 used up id 2.
+    expect add_point(al, journey, [1, 3, 4]).status() == 201
+    expect anonymous().get(view).int_at("respondents") == 3
+    expect anonymous().get(view).json_at("arguments.items")
+      == `[{"point":1,"summary":"` + journey + `","supporters":3,"named":{"items":["Ann","Bo"]}}]`
+    expect listed(al, "point=1") == [1, 4, 3] and listed(al, "untagged=true") == []
+
+    _ = respondent("Di", no_car)
+    expect outline(anonymous()) == "4 | point 1: 4 Ann Bo Di"
+    first = anonymous().get("{view}/points/1/supporters?limit=2")
+    rest = anonymous().get("{view}/points/1/supporters?after={first.text_at("next")}")
+    expect first.json_at("items") == `["Ann","Bo"]` and rest.body == `{"items":["Di"]}`
+    for elsewhere in ["/consultations/1/topics/2", "/consultations/2/topics/1"] {
+      expect al.get("{elsewhere}/points/1/supporters").status() == 404
+    }
+
+    expect ann.put(own_response, submission("Ann", evenings)).status() == 200
+    expect outline(anonymous()) == "3 | point 1: 3 Bo Di"
+  })
+}
+
+// The topic's outline, read one argument at a time.
+fn pages() -> List<Text> {
+  var outlines = List<Text>(), path = "{view}?limit=1"
+  loop {
+    outlines.push(outline(anonymous(), path))
+    next = json.parse(anonymous().get(path).body).at("arguments").at("next").opt_text()
+    path = "{view}?limit=1&after={next else return outlines}"
+  }
+}
+
+test "a point stands in for its paragraphs, in just its own topic" {
+  with_topic(al => {
+    _ = respondent("Ann", "{unit_38}\n\n{evenings}")
+    _ = respondent("Bo", "{no_car}\n\n{evenings}")
+    for paragraph in 1..=3 { expect al.put(tag_path(1, paragraph), "").status() == 204 }
+    expect al.put(tag_path(add_topic(al, "Cost").int_at("id"), 1), "").status() == 204
+    expect add_point(al, journey, [1, 3]).status() == 201
+    for _ in 0..2 {
+      expect outline(anonymous()) == "2 | point 1: 2 Ann Bo | paragraph 2: 2 Ann Bo"
+      expect pages() == ["2 | point 1: 2 Ann Bo", "2 | paragraph 2: 2 Ann Bo"]
+      expect al.get("{tag_path(1, 1)}/supporters").status() == 404
+      expect al.put(tag_path(1, 1), "").status() == 204
+    }
+
+    expect anonymous().get("/consultations/1/topics/2").text_at("arguments.items.0.text") == unit_38
+    expect anonymous().get("{tag_path(2, 1)}/supporters").json_at("items") == `["Ann"]`
+    _ = respondent("Cy", evenings)
+    expect outline(anonymous()) == "3 | paragraph 2: 3 Ann Bo Cy | point 1: 2 Ann Bo"
+  })
+}
+
+test "tied arguments are paged with points first, even if they share ids with paragraphs" {
+  with_topic(al => {
+    _ = respondent("Ann", scene.letter_of("a b c d"), "anonymous")
+    for paragraph in [1, 2] {
+      expect al.put(tag_path(1, paragraph), "").status() == 204
+      expect add_point(al, "Point {paragraph}", [paragraph + 2]).int_at("id") == paragraph
+    }
+
+    expect pages()
+      == ["1 | point 2: 1", "1 | point 1: 1", "1 | paragraph 2: 1", "1 | paragraph 1: 1"]
+  })
+}
+
+test "supporters follow their paragraphs from one point to another" {
+  with_topic(al => {
+    _ = (respondent("Ann", unit_38), respondent("Bo", no_car), respondent("Cy", ward_40))
+    expect add_point(al, "P", [1]).status() == 201 and add_point(al, "Q", [2, 3]).status() == 201
+    expect outline(al) == "3 | point 2: 2 Bo Cy | point 1: 1 Ann"
+    expect send_gather(al, 1, [2]) == 204
+    expect outline(al) == "3 | point 1: 2 Ann Bo | point 2: 1 Cy"
+    expect send_gather(al, 1, [3]) == 204
+    expect outline(al) == "3 | point 1: 3 Ann Bo Cy" and send_reword(al, 2, "R") == 404
+    expect al.delete(tag_path(1, 1)).status() == 204
+    expect outline(al) == "2 | point 1: 2 Bo Cy"
+    expect al.delete("{view}/points/1").status() == 204
+    expect outline(al) == "0" and listed(al, "untagged=true") == [3, 2, 1]
+  })
+}
+
+test "the public sees a point only while it has a supporter who isn't confidential" {
+  with_topic(al => {
+    ann = respondent("Ann", unit_38, "confidential")
+    expect add_point(al, journey, [1]).status() == 201
+    supporters = "{view}/points/1/supporters"
+    expect outline(al) == "1 | point 1: 1" and al.get(supporters).json_at("items") == "[]"
+    for reader in [anonymous(), ann] {
+      expect outline(reader) == "1" and reader.get(supporters).status() == 404
+    }
+
+    (bo, signed) = (scene.signed_up("bo"), "Bo Chan cannot drive that far.")
+    expect bo.put(own_response, submission("Bo Chan", signed, "anonymous")).status() == 201
+    expect send_gather(al, 1, [2]) == 204
+    expect outline(anonymous()) == "2 | point 1: 2"
+    expect anonymous().get(view).text_at("arguments.items.0.summary") == journey
+    expect anonymous().get(supporters).json_at("items") == "[]"
+
+    expect bo.put(own_response, submission("Bo Chan", signed, "confidential")).status() == 200
+    expect outline(anonymous()) == "2" and anonymous().get(supporters).status() == 404
+  })
+}
+
+test "a point outlasts one withdrawal but not the last, and doesn't return" {
+  with_topic(al => {
+    (ann, bo) = (respondent("Ann", unit_38), respondent("Bo", no_car))
+    expect add_point(al, journey, [1, 2]).status() == 201
+    expect ann.delete(own_response).status() == 204
+    expect outline(anonymous()) == "1 | point 1: 1 Bo"
+    expect bo.delete(own_response).status() == 204
+    expect not is_stored(journey)
+    _ = respondent("Cy", unit_38)
+    again = al.get("/consultations/1/paragraphs")
+    expect again.json_at("items.0.topics") == "[]" and again.json_at("items.0.points") == "[]"
   })
 }

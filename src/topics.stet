@@ -1,7 +1,9 @@
-// Each topic's view, which is public. An argument is a paragraph that's tagged with the topic, and
-// its supporters are those whose current response has it. Nothing is counted ahead of time, and a
-// person has one response, so counting distinct responses counts each person once.
+// Each topic's view, which is public. An argument is one of its points, or a tagged paragraph
+// that's in none of them. Its supporters are those whose current response has any of its
+// paragraphs. Nothing is counted ahead of time, and a person has one response, so counting distinct
+// responses counts each person once.
 import error
+import format
 import json { Json }
 import sql { Row }
 import server/db { Page, Tx }
@@ -18,6 +20,10 @@ pub fn add_routes(edit router: http.Router<Text>) {
   router.query(
     "GET /consultations/:consultation/topics/:topic/arguments/:paragraph/supporters",
     list_supporters,
+  )
+  router.query(
+    "GET /consultations/:consultation/topics/:topic/points/:point/supporters",
+    list_point_supporters,
   )
 }
 
@@ -46,24 +52,51 @@ fn list(_: Reader, edit tx: Tx, consultation: Int, paging: Paging) -> Page<Topic
   tx.page<Topic>(counted_topics(consultation), "id", paging.page())
 }
 
-data Quoted is Row { paragraph: Int, text: Text, supporters: Int }
+// A point's id and summary, or a paragraph's id and wording.
+data Counted is Row { is_point: Bool, id: Int, text: Text, paragraphs: List<Int>, supporters: Int }
 
-// An argument is left out if the reader may see nobody's copy of it.
-fn arguments(reader: Reader, consultation: Int, topic: Int) -> sql.Rows<Quoted> {
+// A paragraph is left out if the reader may see nobody's copy of it.
+fn counted_paragraphs(reader: Reader, consultation: Int, topic: Int) -> sql.Rows<Counted> {
   quotable = access.quotable_wordings(reader, consultation)
   """
-    select paragraph_id as paragraph,
+    select false as is_point, paragraph_id as id,
       (select text from {quotable} copy where copy.paragraph_id = tag.paragraph_id
         order by response_id, position limit 1) as text,
+      array[paragraph_id] as paragraphs,
       (select count(distinct response_id) from {access.sendings(consultation)} sending
         where sending.paragraph_id = tag.paragraph_id) as supporters
-    from {access.tags(consultation)} where topic_id = {topic}
+    from {access.tags(consultation)} where topic_id = {topic} and point_id is null
       and exists (select 1 from {quotable} copy where copy.paragraph_id = tag.paragraph_id)
     """
 }
 
+fn counted_points(reader: Reader, consultation: Int, topic: Int) -> sql.Rows<Counted> {
+  tags = access.tags(consultation)
+  """
+    select true as is_point, id, summary as text,
+      array(select paragraph_id from {tags} where point_id = point.id) as paragraphs,
+      (select count(distinct response_id) from {access.sendings(consultation)} sending
+        where sending.paragraph_id in (select paragraph_id from {tags} where point_id = point.id)
+      ) as supporters
+    from {access.visible_points(reader, consultation)} where topic_id = {topic}
+    """
+}
+
+// An argument has one of these pairs, and JSON leaves out the other.
+data Subject is Json {
+  point: Int? = none,
+  summary: Text? = none,
+  paragraph: Int? = none,
+  text: Text? = none,
+}
+
+fn Counted.subject(self) -> Subject {
+  if @is_point { return Subject { point: @id, summary: @text } }
+  Subject { paragraph: @id, text: letter.quoted(@text) }
+}
+
 // `supporters` counts everyone. `named` is the first page of those who chose to be named.
-data Argument is Json { paragraph: Int, text: Text, supporters: Int, named: Page<Text> }
+data Argument is Json { subject: format.Flat<Subject>, supporters: Int, named: Page<Text> }
   where 1 <= supporters and named.items.size <= supporters
 
 data TopicView is Json { id: Int, name: Text, respondents: Int, arguments: Page<Argument> }
@@ -72,13 +105,15 @@ data TopicView is Json { id: Int, name: Text, respondents: Int, arguments: Page<
 fn show(reader: Reader, edit tx: Tx, consultation: Int, topic: Int, paging: Paging) -> TopicView {
   Topic { id, name, respondents, .. } =
     error.found(tx.find<Topic>(counted_topics(consultation), topic))
-  rows = arguments(reader, consultation, topic)
-  page = tx.page<Quoted>(rows, "supporters desc, paragraph desc", paging.page())
-  items = page.items.map(quoted => Argument {
-    paragraph: quoted.paragraph,
-    text: letter.quoted(quoted.text),
-    supporters: quoted.supporters,
-    named: names(edit tx, quoted.paragraph, db.PageRequest { limit: 20 }),
+  rows: sql.Rows<Counted> = """
+    select * from {counted_points(reader, consultation, topic)} gathered
+    union all select * from {counted_paragraphs(reader, consultation, topic)} quoted
+    """
+  page = tx.page<Counted>(rows, "supporters desc, is_point desc, id desc", paging.page())
+  items = page.items.map(counted => Argument {
+    subject: format.Flat(counted.subject()),
+    supporters: counted.supporters,
+    named: names(edit tx, counted.paragraphs, db.PageRequest { limit: 20 }),
   })
 
   TopicView { id, name, respondents, arguments: Page { items, next: page.next } }
@@ -92,14 +127,28 @@ fn list_supporters(
   paragraph: Int,
   paging: owned.Wanted<1_000>,
 ) -> Page<Text> {
-  rows = arguments(reader, consultation, topic)
-  _ = error.found(
-    tx.one<Int>("select paragraph from {rows} argument where paragraph = {paragraph}")
-  )
-  names(edit tx, paragraph, paging.page())
+  paragraphs = paragraphs_of(edit tx, counted_paragraphs(reader, consultation, topic), paragraph)
+  names(edit tx, paragraphs, paging.page())
 }
 
-fn names(edit tx: Tx, paragraph: Int, wanted: db.PageRequest) -> Page<Text> {
-  page = tx.page<Supporter>(access.named_supporters(paragraph), "response_id", wanted)
+fn list_point_supporters(
+  reader: Reader,
+  edit tx: Tx,
+  consultation: Int,
+  topic: Int,
+  point: Int,
+  paging: owned.Wanted<1_000>,
+) -> Page<Text> {
+  paragraphs = paragraphs_of(edit tx, counted_points(reader, consultation, topic), point)
+  names(edit tx, paragraphs, paging.page())
+}
+
+// Fails with 404 unless it's one of these arguments.
+fn paragraphs_of(edit tx: Tx, arguments: sql.Rows<Counted>, id: Int) -> List<Int> {
+  error.found(tx.one<List<Int>>("select paragraphs from {arguments} argument where id = {id}"))
+}
+
+fn names(edit tx: Tx, paragraphs: [Int], wanted: db.PageRequest) -> Page<Text> {
+  page = tx.page<Supporter>(access.named_supporters(paragraphs), "response_id", wanted)
   Page { items: page.items.map(supporter => copy supporter.name), next: page.next }
 }

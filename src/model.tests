@@ -7,7 +7,7 @@ with scenarios
 
 // ## What's drawn
 
-// Some of these words are also in the points below.
+// Some of these words are also in the passages below.
 table Person | full_name: Str {
   ann        | "Dr Ann A. Smith"
   bob        | "Bob"
@@ -20,24 +20,41 @@ type Topic = hours | books
 
 // The first two are equally long, and the essay is longer than both together. Only the petition has
 // over 100 letters.
-table Point  | text: Str {
-  late       | "open the library late on each weekday evening."
-  greeting   | "dear minister,"
-  early      | "open the library soon on each weekday morning."
-  essay      | "a town that has no library has nowhere to sit, to read or to learn that doesn't cost any money."
-  just_long  | "this one is just long enough to count it"
-  just_short | "this one is a bit too short to count it"
-  praise     | "ann is right"
-  petition   | "we the people who live here ask the council to keep each branch open and to pay for the staff and the books that each branch needs."
+table Passage | text: Str {
+  late        | "open the library late on each weekday evening."
+  greeting    | "dear minister,"
+  early       | "open the library soon on each weekday morning."
+  essay       | "a town that has no library has nowhere to sit, to read or to learn that doesn't cost any money."
+  just_long   | "this one is just long enough to count it"
+  just_short  | "this one is a bit too short to count it"
+  praise      | "ann is right"
+  petition    | "we the people who live here ask the council to keep each branch open and to pay for the staff and the books that each branch needs."
 }
 
-expect Point.all.map(point => point.text.size) == [46, 14, 46, 95, 40, 39, 12, 131]
+expect Passage.all.map(passage => passage.text.size) == [46, 14, 46, 95, 40, 39, 12, 131]
 
-data Sent { first: Point, rest: List<Point>, choice: Choice, is_signed: Bool, is_pasted: Bool }
+data Sent { first: Passage, rest: List<Passage>, choice: Choice, is_signed: Bool, is_pasted: Bool }
   where rest.size <= 3
 
 // One of the things that there are when its step is taken, such as a paragraph that was sent.
 type Pick = Int where 0 <= it < 12
+
+// The last two have the words of passages, which somebody may have sent.
+table Summary | text: Str {
+  far         | "Too far."
+  far_again   | "TOO FAR."
+  costly      | "Too costly."
+  small       | "Too small."
+  greeting    | "Dear Minister,"
+  praise      | "Ann is right"
+}
+
+// A first Pick chooses among all the points that have been made, including those that have gone.
+type PointStep =
+  | make(Topic, Summary, [Pick; 2])
+  | gather(Pick, [Pick; 2])
+  | reword(Pick, Summary)
+  | remove(Pick)
 
 type Step =
   | submit(Person, Sent)
@@ -49,6 +66,7 @@ type Step =
   | divide_by(Person, Pick)
   | replace_topic(Topic)
   | delete_account(Person)
+  | point(PointStep)
 
 type Consultation = libraries | buses
 type Steps = List<(Consultation, Step)> where it.size <= 12
@@ -73,7 +91,7 @@ fn Entry.wording(self, at: Int) -> Text {
 
 // A pasted letter loses its blank lines, if it has a line that shows that it wasn't wrapped.
 fn Entry.text(self) -> Text {
-  gap = if @is_pasted and @paragraphs.has(Point.petition.text) { "\r\n" } else { "\r\n\r\n" }
+  gap = if @is_pasted and @paragraphs.has(Passage.petition.text) { "\r\n" } else { "\r\n\r\n" }
   List.filled_by(@paragraphs.size, at => @wording(at)).join(gap)
 }
 
@@ -107,8 +125,15 @@ fn earliest_wording(senders: [Entry], paragraph: Text) -> Text? {
   sender.wording(try sender.paragraphs.find(paragraph))
 }
 
+data Point { id: Int, topic: Topic, summary: Text, paragraphs: List<Text> = [] }
+
 // One consultation. The entries are in the order that people first responded.
-type Model { entries: List<Entry> = [], tags: List<(Topic, Text)> = [], groups_made: Int = 0 }
+type Model {
+  entries: List<Entry> = [],
+  tags: List<(Topic, Text)> = [],
+  groups_made: Int = 0,
+  points_made: List<Point> = [],
+}
 
 fn Model.entry(self, person: Person) -> Entry? {
   copy try @entries.first_where(e => e.person == person)
@@ -170,6 +195,31 @@ fn Model.withdraw(edit self, person: Person) { @entries.retain(e => e.person != 
 
 fn Model.drop_unsent_tags(edit self) {
   @tags = @tags.filter(((_, paragraph)) => not @senders(paragraph).is_empty())
+  for edit point in @points_made {
+    point.paragraphs = point.paragraphs.filter(paragraph => @tags.has((point.topic, paragraph)))
+  }
+}
+
+fn Model.points(self) -> List<Point> {
+  @points_made.filter(point => not point.paragraphs.is_empty())
+}
+
+fn Model.refuses(self, topic: Topic, summary: Str, own_id: Int?) -> Bool {
+  words = summary.lower_ascii()
+  others = @points().filter(point => point.topic == topic and some(point.id) != own_id)
+  @paragraphs().has(words) or others.any(point => point.summary.lower_ascii() == words)
+}
+
+fn Model.gather(edit self, at: Int, paragraphs: [Text]) {
+  topic = @points_made[at].topic
+  for paragraph in paragraphs {
+    @tags.push_unique((topic, paragraph))
+    for edit point in @points_made {
+      if point.topic == topic { point.paragraphs.retain(other => other != paragraph) }
+    }
+
+    @points_made[at].paragraphs.push(paragraph)
+  }
 }
 
 fn Model.pick(self, pick: Pick) -> Text? {
@@ -234,6 +284,50 @@ fn ids_of(listed: [Listed]) -> Map<Text, Int> {
 
 fn Site.id_of(self, paragraph: Text) -> Int { ids_of(@listed_paragraphs())[paragraph] }
 
+fn Site.point_path(self, point: Point) -> Text { "{@topic_path(point.topic)}/points/{point.id}" }
+
+fn take_point_step(site: Site, edit model: Model, step: PointStep) {
+  made = model.points_made.size
+  match step {
+    :make(topic, summary, picks) => {
+      paragraphs = picks.filter_map(pick => model.pick(pick))
+      body = scene.new_point(summary.text, paragraphs.map(p => site.id_of(p)))
+      reply = site.admin.post("{site.topic_path(topic)}/points", body)
+      is_refused = model.refuses(topic, summary.text, none)
+      expect reply.status()
+        == if paragraphs.is_empty() { 400 } else if is_refused { 409 } else { 201 }
+      if reply.status() == 201 {
+        model.points_made.push(Point { id: reply.int_at("id"), topic, summary: summary.text })
+        model.gather(made, paragraphs)
+      }
+    }
+    :gather(which, picks) => if made > 0 {
+      point = model.points_made[which % made]
+      paragraphs = picks.filter_map(pick => model.pick(pick))
+      body = json.object().put("paragraphs", paragraphs.map(p => site.id_of(p))).finish()
+      status = site.admin.post("{site.point_path(point)}/paragraphs", body).status()
+      expect status
+        == if paragraphs.is_empty() { 400 } else if point.paragraphs.is_empty() { 404 } else { 204 }
+      if status == 204 { model.gather(which % made, paragraphs) }
+    }
+    :reword(which, summary) => if made > 0 {
+      point = model.points_made[which % made]
+      body = json.object().put("summary", summary.text).finish()
+      status = site.admin.put(site.point_path(point), body).status()
+      is_refused = model.refuses(point.topic, summary.text, point.id)
+      expect status
+        == if point.paragraphs.is_empty() { 404 } else if is_refused { 409 } else { 204 }
+      if status == 204 { model.points_made[which % made].summary = summary.text }
+    }
+    :remove(which) => if made > 0 {
+      point = model.points_made[which % made]
+      expect site.admin.delete(site.point_path(point)).status()
+        == if point.paragraphs.is_empty() { 404 } else { 204 }
+      model.tags.retain(tag => tag.0 != point.topic or not point.paragraphs.has(tag.1))
+    }
+  }
+}
+
 // An account goes with its last response, so people sign up as they need to.
 type World { sites: [Site; 2], models: [Model; 2], clients: Map<Person, TestClient> = Map() }
 
@@ -251,7 +345,7 @@ fn World.take_step(edit self, consultation: Consultation, step: Step) {
   match step {
     :submit(person, sent) => {
       is_first = model.entry(person) is none
-      var paragraphs = ([sent.first] + sent.rest).map(point => copy point.text)
+      var paragraphs = ([sent.first] + sent.rest).map(passage => copy passage.text)
       if sent.is_signed { paragraphs.push("yours, {person.name}") }
       model.submit(person, paragraphs, sent)
       text = model.entry(person)?.text() else panic("it was just submitted")
@@ -285,6 +379,7 @@ fn World.take_step(edit self, consultation: Consultation, step: Step) {
         == if model.tags.has((topic, paragraph)) { 204 } else { 404 }
       model.tags.retain(tag => tag != (topic, paragraph))
     }
+    :point(change) => take_point_step(site, edit model, change)
     :replace_topic(topic) => {
       expect site.admin.delete(site.topic_path(topic)).status() == 204
       site.add_topic(topic)
@@ -329,7 +424,10 @@ fn check_paragraphs(site: Site, model: Model) -> Map<Text, Int> {
       .filter(topic => model.tags.has((topic, paragraph)))
       .map(t => site.topics[t])
       .sorted(),
-    points: [],
+    points: model.points()
+      .filter(point => point.paragraphs.has(paragraph))
+      .map(point => point.id)
+      .sorted(),
   })
 
   expect listed == expected.sorted_by(each => (-each.senders, -each.id))
@@ -400,30 +498,69 @@ fn check_shared_text(reply: Reply, model: Model, group: Int, ids: Map<Text, Int>
 }
 
 data Names is Json { items: List<Text> }
-data Argument is Json { paragraph: Int, text: Text, supporters: Int, named: Names }
+
+data Argument is Json {
+  paragraph: Int? = none,
+  text: Text? = none,
+  point: Int? = none,
+  summary: Text? = none,
+  supporters: Int,
+  named: Names,
+}
+
+fn names_of(senders: [Entry]) -> Names {
+  Names { items: senders.filter(e => e.choice is :named).map(e => copy e.person.full_name) }
+}
+
+fn Model.argument_of(self, point: Point, is_staff: Bool) -> Argument? {
+  senders = @entries.filter(e => e.paragraphs.any(p => point.paragraphs.has(p)))
+  if not is_staff and senders.all(e => e.choice is :confidential) { return none }
+  Argument {
+    point: point.id,
+    summary: point.summary,
+    supporters: senders.size,
+    named: names_of(senders),
+  }
+}
 
 fn check_topic(site: Site, model: Model, ids: Map<Text, Int>, topic: Topic) {
   tagged = model.paragraphs().filter(paragraph => model.tags.has((topic, paragraph)))
   respondents = model.entries.count(e => e.paragraphs.any(p => tagged.has(p)))
+  points = model.points().filter(point => point.topic == topic)
+  ungathered = tagged.filter(paragraph => not points.any(point => point.paragraphs.has(paragraph)))
   for is_staff in [false, true] {
-    arguments = tagged.filter_map(paragraph => {
+    var arguments = ungathered.filter_map(paragraph => {
       senders = model.senders(paragraph)
       quotable = senders.filter(e => is_staff or e.may_be_quoted(paragraph))
       some(Argument {
         paragraph: ids[paragraph],
         text: try earliest_wording(quotable, paragraph),
         supporters: senders.size,
-        named: Names {
-          items: senders.filter(e => e.choice is :named).map(e => copy e.person.full_name),
-        },
+        named: names_of(senders),
       })
     })
 
-    path = site.topic_path(topic)
-    view = if is_staff { site.admin.get(path) } else { anonymous().get(path) }
+    reader = if is_staff { site.admin } else { anonymous() }
+    for point in points {
+      supporters = reader.get("{site.point_path(point)}/supporters")
+      if model.argument_of(point, is_staff) is some(argument) {
+        expect json.decode_strict<Names>(supporters.body) == argument.named
+        arguments.push(argument)
+      } else {
+        expect supporters.status() == 404
+      }
+    }
+
+    view = reader.get(site.topic_path(topic))
     expect view.int_at("respondents") == respondents
     expect json.decode_strict<List<Argument>>(view.json_at("arguments.items"))
-      == arguments.sorted_by(each => (-each.supporters, -each.paragraph))
+      == arguments.sorted_by(
+        each => (
+          -each.supporters,
+          each.point is none,
+          -(each.point else each.paragraph else panic("it has an id")),
+        )
+      )
   }
 }
 
@@ -440,6 +577,7 @@ fn World.check(self) {
 
   expect count_of("select count(*) from st_member") == 1 + Person.all.count(p => @has_account(p))
   expect count_of("select count(*) from paragraph") == @models.sum(model => model.paragraphs().size)
+  expect count_of("select count(*) from point") == @models.sum(model => model.points().size)
 }
 
 fn World.open() -> World {
@@ -491,6 +629,26 @@ test "letters that follow a join go where the model puts them" (joined: [Sent; 2
     for (person, sent) in later {
       world.take_step(:libraries, :submit(person, sent))
       world.check()
+    }
+  })
+}
+
+type Rounds = List<(PointStep, Step)> where it.size <= 5
+
+// Few of the first test's steps have a point to act on.
+test "points follow the model as letters and tags change" (letters: [Sent; 3], rounds: Rounds) {
+  set_time_limit(5m)
+  with_consultation(() => {
+    var world = World.open()
+    for i, sent in letters { world.take_step(:libraries, :submit(Person.all[i], sent)) }
+    world.take_step(:libraries, :point(:make(:hours, :far, [0, 1])))
+    world.take_step(:libraries, :point(:make(:hours, :costly, [2, 2])))
+    world.take_step(:libraries, :point(:make(:books, :far, [1, 2])))
+    for (change, other) in rounds {
+      for step in [Step.point(change), other] {
+        world.take_step(:libraries, step)
+        world.check()
+      }
     }
   })
 }

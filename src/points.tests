@@ -1,4 +1,5 @@
 import json
+import tasks
 import server/scenarios { TestClient, anonymous }
 import ./scene {
   add_point, add_staff, add_topic, count_of, evenings, is_stored, journey, listed, logged_in,
@@ -302,5 +303,64 @@ test "a point outlasts one withdrawal but not the last, and doesn't return" {
     _ = respondent("Cy", unit_38)
     again = al.get("/consultations/1/paragraphs")
     expect again.json_at("items.0.topics") == "[]" and again.json_at("items.0.points") == "[]"
+  })
+}
+
+// ## Races and faults
+
+test "of two analysts who write the same summary at once, one is refused" {
+  with_topic(al => {
+    _ = respondent("Ann", "{unit_38}\n\n{no_car}")
+    analysts = [al, logged_in("admin")]
+    statuses = simulate(only: [], () => {
+      tasks.map_index(2, i => add_point(analysts[i], journey, [i + 1]).status())
+    })
+
+    expect statuses.sorted() == [201, 409]
+    expect listed(al, "untagged=true") == [if statuses[0] == 409 { 1 } else { 2 }]
+  })
+}
+
+test "a point goes when all of its paragraphs leave at once" {
+  with_topic(al => {
+    (ann, bo, _) = (respondent("Ann", unit_38), respondent("Bo", no_car), respondent("Cy", ward_40))
+    expect add_point(al, journey, [1, 2, 3]).status() == 201
+    statuses = simulate(only: [], () => {
+      tasks.all(
+        () => ann.delete(own_response).status(),
+        () => bo.put(own_response, submission("Bo", evenings)).status(),
+        () => al.delete(tag_path(1, 3)).status(),
+      )
+    })
+
+    expect statuses == (204, 200, 204) and not is_stored(journey)
+  })
+}
+
+test "gathering as a point's last sender withdraws either keeps the point, or tags nothing" {
+  with_topic(al => {
+    (ann, _) = (respondent("Ann", unit_38), respondent("Bo", no_car))
+    expect add_point(al, journey, [1]).status() == 201
+    (withdrawn, gathered) = simulate(only: [], () => {
+      tasks.all(() => ann.delete(own_response).status(), () => send_gather(al, 1, [2]))
+    })
+
+    expect withdrawn == 204 and (gathered == 204 or gathered == 404)
+    expect outline(al) == if gathered == 204 { "1 | point 1: 1 Bo" } else { "0" }
+  })
+}
+
+test "whatever fails, a point is made whole or not at all" {
+  set_time_limit(5m)
+  with_topic(al => {
+    _ = (respondent("Ann", unit_38), respondent("Bo", no_car))
+    expect add_point(al, "Too far.", [1]).status() == 201
+    made = simulate(() => add_point(al, journey, [1, 2]))
+    is_made = is_stored(journey)
+    expect is_made or made.end is not :status(201)
+    expect is_stored("Too far.") != is_made
+    topic = anonymous().get(view)
+    expect topic.int_at("arguments.items.size") == 1
+    expect topic.int_at("arguments.items.0.supporters") == if is_made { 2 } else { 1 }
   })
 }

@@ -86,3 +86,21 @@ test "no public reply depends on an anonymous sender's signed paragraph" {
     worlds.also_get(short_pages + ["{view}/arguments/2/supporters"])
   })
 }
+
+test "no public reply depends on the summary of a point that's only supported in confidence" {
+  set_time_limit(5m)
+  two_worlds.run(with_consultation, worlds => {
+    (con, admin) = (signed_up("con"), logged_in("admin"))
+    _ = send(admin, "Max", "Yes.", "named")
+    _ = send(con, "Con", "No.", "confidential")
+    tag(admin, [1])
+    _ = worlds.secretly_either(
+      owner: admin,
+      outsiders: [anonymous()],
+      () => scene.add_point(admin, "Aah.", [2]),
+      () => scene.add_point(admin, "Zigzags.", [2]),
+    )
+    expect admin.get(view).int_at("arguments.items.0.point") == 1
+    worlds.also_get(short_pages + ["{view}/points/1/supporters"])
+  })
+}

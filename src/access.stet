@@ -105,6 +105,10 @@ pub fn points(_: Analyst, consultation: Int) -> sql.Rows<Points> {
   Points.rows().where("consultation_id = {consultation}").read_only()
 }
 
+pub fn paragraphs(_: Analyst, consultation: Int) -> sql.Rows<Paragraphs> {
+  Paragraphs.rows().where("consultation_id = {consultation}").read_only()
+}
+
 pub fn own_responses(me: SignedIn<Text>) -> sql.Rows<Responses> {
   Responses.rows().where("member_id = {me.id}").read_only()
 }
@@ -326,7 +330,9 @@ pub data Sample is Row { id: Int, text: Text }
 
 pub fn samples(turn: Turn) -> sql.Rows<Sample> {
   """
-    select id, (select text from {Parts.rows()} where paragraph_id = paragraph.id limit 1) as text
+    select id, (
+      select text from {Parts.rows()} where paragraph_id = paragraph.id
+      order by response_id, position limit 1) as text
     from {editable_paragraphs(turn)}
     """
 }

@@ -27,6 +27,10 @@ fn set_up_respondent(name: Str) -> Customer {
   expect analyst.get("{points}/{point}/supporters").status() == 200
   expect scene.listed(analyst, "point={point}") == [paragraph]
 
+  // This is the form letter. A search from their own words would bring the other respondent's into
+  // this set-up, since staff see both.
+  expect scene.listed(analyst, "like=2") == []
+
   // The test can't make up a working division or join, so show it one of each.
   _ = respondent("neighbor{id}", letter_of("a"))
   group = "/consultations/1/groups/{analyst.get("/consultations/1/responses/{id}").int_at("group")}"

@@ -184,5 +184,14 @@ pub Migrations is db.Schema {
       "point",
       "exists (select 1 from tag where point_id = point.id)",
     ),
+
+    // These are for finding rewordings. Rereading fills them in, and an older build wouldn't.
+    db.step(
+      "add_paragraph_words",
+      """
+        alter table paragraph add column words text[] not null default array[]::text[];
+        update consultation set is_stale = true
+        """,
+    ).block_rollback(),
   ]
 }

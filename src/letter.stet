@@ -155,6 +155,17 @@ pub fn key_of(part: Str) -> Text {
   key
 }
 
+// A part's distinct words, as its key spells them. Spaces, punctuation and symbols separate them.
+pub fn distinct_words(part: Str) -> List<Text> {
+  // A key drops the gaps in some scripts, so a comma stands for each that separates words. Of those
+  // scripts, only Korean is wrapped at its spaces.
+  is_korean = part.chars.any(c => unicode.script(c) is :hangul)
+  lines = part.lines().map(line => unicode.words(line).join(","))
+  key = key_of(lines.join(if is_korean { "," } else { "\n" }))
+  words = unicode.split_where(key, c => kind_of(c) is :other).filter(word => word != "")
+  Set.of(words.map(word => copy word)).keys()
+}
+
 fn plain_form(c: Char) -> Char {
   match c {
     '‚' | '‛' | '‹' | '›' | 'ʼ' | '\u{ff07}' => '\''

@@ -1,6 +1,7 @@
-// A paragraph's fingerprint and a part's public mark are stored, so they go stale when the rules
-// for reading a letter change. A migration then marks each consultation as stale, and this brings
-// it up to date before the server starts. It doesn't cut any letter again, or regroup it.
+// A paragraph's fingerprint and words and a part's public mark are stored, so they go stale when
+// the rules for reading a letter change. A migration then marks each consultation as stale, and
+// this brings it up to date before the server starts. It doesn't cut any letter again, or regroup
+// it.
 import sha256
 import server/db { Tx }
 import ./access { PublicPart, Sample, Turn }
@@ -61,7 +62,8 @@ fn renew(edit tx: Tx, turn: Turn, sample: Sample) {
     access.merge_paragraphs(edit tx, turn, sample.id, into)
   } else {
     tx.execute("""
-      update {paragraphs} set fingerprint = {fingerprint}, weight = {grouping.weight_of(key)}
+      update {paragraphs} set fingerprint = {fingerprint}, weight = {grouping.weight_of(key)},
+        words = {letter.distinct_words(sample.text)}::text[]
       where id = {sample.id}
       """)
   }

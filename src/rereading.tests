@@ -124,3 +124,37 @@ test "a stored letter keeps its cuts, group and tags, though a new copy is cut d
     expect topic.json_at("arguments.items.0.named.items") == `["Ann"]`
   })
 }
+
+// What a build from before `create_point` stored. Six people sent a paragraph each, and the third
+// is tagged.
+const wordless_rows: Sql = """
+  do $$ begin
+  create table sent as select person, text from unnest(array[
+    'The nearest unit is 38 miles from here.',
+    'The nearest unit is 38 miles from here. I have no car.',
+    'The nearest ward is 40 miles from here.',
+    'The closest ward is 40 miles from here.',
+    'THE NEAREST UNIT IS 38 MILES - FROM HERE!',
+    '* * *']) with ordinality as letters (text, person);
+  insert into consultation (title) values ('Hospitals');
+  insert into st_member (id, name, stamp) select 'm' || person, person, '' from sent;
+  insert into letter_group (consultation_id) select 1 from sent;
+  insert into response (consultation_id, member_id, name, publication, digest, group_id, is_pinned)
+  select 1, 'm' || person, 'Ann', 'named', sha256(convert_to(text, 'UTF8')), person, false
+  from sent order by person;
+  insert into paragraph (consultation_id, fingerprint, weight)
+  select 1, sha256(convert_to(text, 'UTF8')), 0 from sent order by person;
+  insert into part select person, 0, person, text, true from sent;
+  insert into topic (consultation_id, name, name_key) values (1, 'Travel', 'travel');
+  insert into tag values (1, 1, 3);
+  drop table sent;
+  end $$
+  """
+
+test "rewordings are found among stored letters" {
+  with_upgrade(15, wordless_rows, () => {
+    queries = ["like=1", "like=2", "like=6", "like=1&untagged=true"]
+    admin = logged_in("admin")
+    expect queries.map(query => scene.listed(admin, query)) == [[5, 3, 2], [], [], [5, 2]]
+  })
+}

@@ -64,7 +64,7 @@ type Letter = Text
 data Submission is Json { name: Name, publication: Publication, text: Letter }
 
 // A part of a letter that hasn't been saved yet.
-data Draft { text: Text, fingerprint: [u8; 32], weight: Size, is_public: Bool }
+data Draft { text: Text, fingerprint: [u8; 32], weight: Size, words: List<Text>, is_public: Bool }
 
 fn drafts_of(sent: Submission) -> List<Draft> {
   spec texts = letter.cut(sent.text)
@@ -89,6 +89,7 @@ fn drafts_of(sent: Submission) -> List<Draft> {
       text: parts[at],
       fingerprint: sha256.sha256(key),
       weight: grouping.weight_of(key),
+      words: letter.distinct_words(parts[at]),
       is_public: marks[at],
     }
   })
@@ -149,7 +150,13 @@ fn submit(me: SignedIn<Text>, edit tx: Tx, consultation: Int, sent: Submission) 
   http.json(if earlier is none { 201 } else { 200 }, json.object().put("id", id).finish())
 }
 
-data NewParagraph is Row { consultation_id: Int, fingerprint: [u8; 32], weight: Int }
+data NewParagraph is Row {
+  consultation_id: Int,
+  fingerprint: [u8; 32],
+  weight: Int,
+  words: List<Text>,
+}
+
 data Known is Row { id: Int, fingerprint: [u8; 32] }
 
 // Adds the paragraphs that nobody has sent before, and returns the id of each draft's paragraph.
@@ -159,12 +166,15 @@ fn add_paragraphs(edit tx: Tx, turn: Turn, drafts: [Draft]) -> List<Int> {
     consultation_id: turn.consultation,
     fingerprint: draft.fingerprint,
     weight: draft.weight,
+    words: draft.words,
   })
 
   _ = tx.insert_all(paragraphs, new, on_conflict: "(consultation_id, fingerprint) do nothing")
 
   fingerprints = drafts.map(draft => draft.fingerprint)
-  known = tx.all<Known>("select * from {paragraphs} where fingerprint = any({fingerprints})")
+  known = tx.all<Known>(
+    "select id, fingerprint from {paragraphs} where fingerprint = any({fingerprints})"
+  )
   ids = Map.of(known, paragraph => (paragraph.fingerprint, paragraph.id))
   drafts.map(draft => ids.get(draft.fingerprint) else panic("each paragraph was just added"))
 }

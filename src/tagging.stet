@@ -29,7 +29,7 @@ data Paragraph is Json, Row {
   points: List<Int>,
 }
 
-data Filter is http.Query { untagged: Bool = false, point: Int? = none }
+data Filter is http.Query { untagged: Bool = false, point: Int? = none, like: Int? = none }
 
 // The most widely sent come first, since tagging those covers the most people.
 fn list_paragraphs(
@@ -60,9 +60,28 @@ fn list_paragraphs(
     rows = rows.where("id in (select paragraph_id from {tags} where point_id = {point})")
   }
 
+  if filter.like is some(paragraph) {
+    rows = rows.where("id = any({rewordings(analyst, edit tx, consultation, paragraph)})")
+  }
+
   var page = tx.page<Paragraph>(rows, "senders desc, id desc", paging.page())
   for edit item in page.items { item.text = letter.quoted(item.text) }
   page
+}
+
+// The other paragraphs that have at least three quarters of this one's words. Fails with 404 if it
+// isn't in the consultation.
+fn rewordings(analyst: Analyst, edit tx: Tx, consultation: Int, paragraph: Int) -> List<Int> {
+  paragraphs = access.paragraphs(analyst, consultation)
+  words = error.found(tx.one<List<Text>>("select words from {paragraphs} where id = {paragraph}"))
+  if words.is_empty() { return [] }
+
+  // In a `filter`, Postgres hashes the words once. In a `where`, it may compare every pair.
+  tx.all<Int>("""
+    select id from {paragraphs} where id <> {paragraph} and 4 * (
+      select count(*) filter (where word in (select unnest({words}::text[])))
+      from unnest(paragraph.words) word) >= {3 * words.size}
+    """)
 }
 
 type TopicName = Text

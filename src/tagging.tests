@@ -1,5 +1,7 @@
 import server/scenarios
-import ./scene { add_staff, own_response, respondent, submission, tag_path, with_consultation }
+import ./scene {
+  add_staff, listed, own_response, respondent, submission, tag_path, with_consultation,
+}
 
 with scenarios
 
@@ -57,5 +59,84 @@ test "only staff tag, and only within one consultation" {
     expect sue.put(tag_path(1, 2), "").status() == 404
     expect sue.put("/consultations/2/topics/1/arguments/2", "").status() == 404
     expect sue.delete("/consultations/2/topics/1").status() == 404
+  })
+}
+
+test "a rewording has at least three quarters of a paragraph's words" {
+  with_consultation(() => {
+    al = add_staff("al", "analyst")
+    shouted = "THE NEAREST UNIT IS 38 MILES - FROM HERE!"
+    texts: [Str] = [
+      scene.unit_38,
+      scene.no_car,
+      scene.ward_40,
+      scene.closest_ward,
+      shouted,
+      "* * *",
+    ]
+    for i, text in texts { _ = respondent("person{i}", text) }
+    expect listed(al, "like=1") == [5, 3, 2]
+    expect listed(al, "like=2") == [] and listed(al, "like=6") == []
+    next = al.get("{all_paragraphs}?like=1&limit=2").text_at("next")
+    expect listed(al, "like=1&after={next}") == [2]
+
+    expect al.put(tag_path(scene.add_topic(al, "Travel").int_at("id"), 3), "").status() == 204
+    expect listed(al, "like=1&untagged=true") == [5, 2]
+    expect scene.add_point(al, scene.journey, [1, 2, 4]).status() == 201
+    expect listed(al, "like=1&point=1") == [2]
+
+    _ = respondent("bo", scene.no_car)
+    expect listed(al, "like=1") == [2, 5, 3]
+  })
+}
+
+test "rewordings are only sought among one consultation's current paragraphs" {
+  with_consultation(() => {
+    (sue, ann) = (add_staff("sue", "supervisor"), respondent("ann", scene.unit_38))
+    bo = respondent("bo", "{scene.unit_38} Zigzags.", "confidential")
+    expect sue.post("/consultations", `{"title":"Buses"}`).status() == 201
+    expect ann.put("/consultations/2/response", submission("Ann", scene.no_car)).status() == 201
+    expect listed(sue, "like=1") == [2]
+    expect bo.delete(own_response).status() == 204
+    expect listed(sue, "like=1") == [] and not scene.is_stored("zigzags")
+    for id in [2, 3] { expect sue.get("{all_paragraphs}?like={id}").status() == 404 }
+  })
+}
+
+// Postgres gives "null" a meaning in an array, unless it's quoted.
+type Word = bus | car | far | null | ward | unit
+type Gap = space | line_break | comma | symbol
+type Sentence = List<(Word, Gap)> where it.size <= 8
+
+table Gap.text(self) -> Str {
+  :space      => " "
+  :line_break => "\r\n"
+  :comma      => ", "
+  :symbol     => "+"
+}
+
+test "rewordings are those that a plain count of words finds" (sentences: [Sentence; 6]) {
+  set_time_limit(2m)
+  with_consultation(() => {
+    // The stars make each a paragraph of its own.
+    texts = List.filled_by(sentences.size, at => {
+      text = sentences[at].map(((word, gap)) => "{word.name}{gap.text()}").join("")
+      (if at % 2 == 0 { text } else { text.upper_ascii() }) + "*".repeat(at + 1)
+    })
+
+    _ = respondent("ann", texts.join("\n\n"))
+    admin = scene.logged_in("admin")
+    for at, sentence in sentences {
+      words = Word.all.filter(word => sentence.any(pair => pair.0 == word))
+      var expected = List<Int>()
+      for other in reverse 0..sentences.size {
+        shared = words.count(word => sentences[other].any(pair => pair.0 == word))
+        if other != at and shared > 0 and F64(shared) >= 0.75 * F64(words.size) {
+          expected.push(other + 1)
+        }
+      }
+
+      expect listed(admin, "like={at + 1}") == expected
+    }
   })
 }

@@ -337,15 +337,21 @@ pub fn samples(turn: Turn) -> sql.Rows<Sample> {
     """
 }
 
-// Removes a paragraph, and gives its senders and its tags to another.
+data Tag is Row { topic_id: Int, point_id: Int? }
+
+// Removes a paragraph, and gives its senders, tags and points to another. In a topic where both are
+// in points, the other stays in its own.
 pub fn merge_paragraphs(edit tx: Tx, turn: Turn, from: Int, into: Int) {
   tx.execute("update {Parts.rows()} set paragraph_id = {into} where paragraph_id = {from}")
-  for topic in tx.all<Int>("select topic_id from {Tags.rows()} where paragraph_id = {from}") {
+  for tag in tx.all<Tag>("select * from {Tags.rows()} where paragraph_id = {from}") {
     tx.execute("""
-      insert into {Tags.rows()} (consultation_id, topic_id, paragraph_id)
-      values ({turn.consultation}, {topic}, {into}) on conflict do nothing
+      insert into {Tags.rows()} (consultation_id, topic_id, paragraph_id, point_id)
+      values ({turn.consultation}, {tag.topic_id}, {into}, {tag.point_id})
+      on conflict (topic_id, paragraph_id) do update
+        set point_id = coalesce(tag.point_id, excluded.point_id)
       """)
   }
 
   tx.execute("delete from {editable_paragraphs(turn)} where id = {from}")
+  remove_empty_points(edit tx, turn)
 }

@@ -158,3 +158,30 @@ test "rewordings are found among stored letters" {
     expect queries.map(query => scene.listed(admin, query)) == [[5, 3, 2], [], [], [5, 2]]
   })
 }
+
+// What a later upgrade may find. Paragraph 2 is to be merged into paragraph 1. In topics 1 and 2
+// only it is in a point, in topic 3 only the other is, and in topic 4 both are.
+const gathered_rows: Sql = """
+  do $$ begin
+  insert into consultation (title, is_stale) values ('Hospitals', true);
+  insert into st_member (id, name, stamp) values ('m1', 'ann', '');
+  insert into letter_group (consultation_id) values (1);
+  insert into response (consultation_id, member_id, name, publication, digest, group_id, is_pinned)
+  values (1, 'm1', 'Ann', 'named', sha256('Far.FAR.'), 1, false);
+  insert into paragraph (consultation_id, fingerprint, weight) values (1, 'a', 0), (1, 'b', 0);
+  insert into part values (1, 0, 1, 'Far.', true), (1, 1, 2, 'FAR.', true);
+  insert into topic (consultation_id, name, name_key) select 1, n, n from generate_series(1, 4) n;
+  insert into point (consultation_id, topic_id, summary, fingerprint)
+  select 1, least(n, 4), 'Summary ' || n, int4send(n) from generate_series(1, 5) n;
+  insert into tag (consultation_id, topic_id, paragraph_id, point_id) values (1, 1, 2, 1),
+    (1, 2, 1, null), (1, 2, 2, 2), (1, 3, 1, 3), (1, 3, 2, null), (1, 4, 1, 4), (1, 4, 2, 5);
+  end $$
+  """
+
+test "paragraphs that become one keep a point in each topic, and leave none empty" {
+  with_upgrade(18, gathered_rows, () => {
+    expect logged_in("admin").get("/consultations/1/paragraphs").json_at("items")
+      == `[{"id":1,"text":"Far.","senders":1,"topics":[1,2,3,4],"points":[1,2,3,4]}]`
+    expect not scene.is_stored("Summary 5")
+  })
+}

@@ -54,14 +54,16 @@ fn list_paragraphs(
     where not ({filter.untagged} and exists (select 1 from {tags} where paragraph_id = sent.id))
     """
 
+  // `is true` has Postgres hash each set. As joins, two sets of 20,000 could take seconds.
   if filter.point is some(point) {
     points = access.points(analyst, consultation)
     _ = error.found(tx.one<Int>("select id from {points} where id = {point}"))
-    rows = rows.where("id in (select paragraph_id from {tags} where point_id = {point})")
+    rows = rows.where("(id in (select paragraph_id from {tags} where point_id = {point})) is true")
   }
 
   if filter.like is some(paragraph) {
-    rows = rows.where("id = any({rewordings(analyst, edit tx, consultation, paragraph)})")
+    found = rewordings(analyst, edit tx, consultation, paragraph)
+    rows = rows.where("(id in (select unnest({found}::bigint[]))) is true")
   }
 
   var page = tx.page<Paragraph>(rows, "senders desc, id desc", paging.page())

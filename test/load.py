@@ -1,6 +1,6 @@
 #!/usr/bin/env python3
-"""Runs two copies of the built server on one database, with a real-sized campaign and with the
-largest letters that the limits allow."""
+"""Runs two copies of the built server on one database, with a real-sized campaign, with 20,000
+rewordings, and with the largest letters that the limits allow."""
 import http.client
 import json
 import os
@@ -146,6 +146,46 @@ def campaigns(admin, tokens):
     report("Campaigns")
 
 
+def rewordings(admin, tokens):
+    """Of 20,000 paragraphs, half reword one. They're found, and gathered 1,000 at a time."""
+    base = open_consultation(admin)
+    forms = ["The nearest unit is {} miles from here.", "The closest ward is {} miles from here."]
+
+    def letter(person):
+        return "\n\n".join(forms[n % 2].format(person * 1000 + n) for n in range(1000))
+
+    sent = []
+    for person in range(20):
+        response = call("GET", f"{base}/responses/{submit(base, tokens[person], person, letter(person))}", admin)
+        sent += [each["paragraph"] for each in response["additions"]]
+    alike = sent[::2]
+
+    def listed(query):
+        return [each["id"] for each in call("GET", f"{base}/paragraphs?{query}", admin)["items"]]
+
+    newest = sorted(alike, reverse=True)[:50]
+    assert listed(f"like={alike[0]}") == newest
+    topic = tag_most_sent(base, admin, 0)
+    point = call("POST", f"{topic}/points", admin, {"summary": "𐐀" * 500, "paragraphs": alike[:1000]}, 201)["id"]
+    for at in range(1000, len(alike), 1000):
+        call("POST", f"{topic}/points/{point}/paragraphs", admin, {"paragraphs": alike[at:at + 1000]}, 204)
+    call("PUT", f"{topic}/points/{point}", admin, {"summary": "é" * 500}, 204)
+    assert listed(f"like={alike[0]}&point={point}") == newest
+    assert listed(f"like={alike[0]}&untagged=true") == []
+    call("DELETE", f"{base}/response", tokens[0], status=204)
+    assert [each["supporters"] for each in call("GET", topic)["arguments"]["items"]] == [19]
+    assert call("GET", f"{topic}/points/{point}/supporters")["items"] == [f"Person {p}" for p in range(2, 20, 2)]
+
+    most_words = " ".join(f"{n:04x}" for n in range(20_000))
+    submit(base, tokens[1], 1, most_words, status=200)
+    submit(base, tokens[2], 2, most_words[:75_000], status=200)
+    shorter, longer = listed("")[:2]
+    assert listed(f"like={longer}") == [shorter]
+    call("DELETE", f"{topic}/points/{point}", admin, status=204)
+    assert call("GET", topic)["respondents"] == 0
+    report("Rewordings")
+
+
 servers = []
 try:
     for port in PORTS:
@@ -154,6 +194,7 @@ try:
     tokens = at_once(sign_up, range(PEOPLE), workers=4)
     campaigns(admin, tokens)
     largest_letters(admin, at_once(sign_up, range(PEOPLE, PEOPLE + 52), workers=4))
+    rewordings(admin, at_once(sign_up, range(PEOPLE + 52, PEOPLE + 72), workers=4))
 finally:
     for server in servers:
         server.terminate()

@@ -2,8 +2,9 @@
 
 An HTTP service on Postgres for public consultations. It groups form letters by their shared
 paragraphs, and sets each sender's own additions apart. Analysts tag a paragraph once for everyone
-who sent it, supervisors join and divide the groups, and each topic's view shows its arguments and
-their supporters. A respondent can replace or withdraw their response at any time.
+who sent it, and gather its rewordings into one point. Supervisors join and divide the groups, and
+each topic's view shows its arguments and their supporters. A respondent can replace or withdraw
+their response at any time.
 
 ## Running it
 It needs Postgres 14 or later. `stet build` writes tmp/main, and `stet release` writes a build for
@@ -37,6 +38,50 @@ The last call prints:
 
     {"id":1,"name":"Evenings","respondents":2,"arguments":{"items":[{"paragraph":1,"text":"The library must stay open in the evenings, when people can use it.","supporters":2,"named":{"items":["Ann"]}}]}}
 
+## Gathering rewordings into a point
+A **point** is one argument in a topic: an analyst's summary, in place of the paragraphs that make it.
+To go on from above, three more people say the same thing in their own ways:
+
+    send() { api $(token /accounts $1@example.com) PUT /consultations/1/response '{"name":"'$1'","publication":"named","text":"'"$2"'"}'; }
+    send Cy 'The nearest branch is 38 miles from here.'
+    send Di 'The nearest library is 40 miles from here.'
+    send Ed 'It takes me two hours by bus.'
+
+List what's untagged, and look for rewordings of Cy's paragraph, which is 4. That finds Di's, 5:
+
+    api $admin GET '/consultations/1/paragraphs?untagged=true'
+    api $admin GET '/consultations/1/paragraphs?like=4&untagged=true'
+
+Make a point of those two. Then add Ed's, which only a reader would find, and improve the summary:
+
+    api $admin POST /consultations/1/topics '{"name":"Travel"}'
+    api $admin POST /consultations/1/topics/2/points '{"summary":"It is too far.","paragraphs":[4,5]}'
+    api $admin POST /consultations/1/topics/2/points/1/paragraphs '{"paragraphs":[6]}'
+    api $admin PUT /consultations/1/topics/2/points/1 '{"summary":"The journey is too long."}'
+    api $admin GET '/consultations/1/paragraphs?point=1'
+    curl -s 127.0.0.1:8080/consultations/1/topics/2
+
+The last call prints:
+
+    {"id":2,"name":"Travel","respondents":3,"arguments":{"items":[{"point":1,"summary":"The journey is too long.","supporters":3,"named":{"items":["Cy","Di","Ed"]}}]}}
+
+Gathering a paragraph tags it, and moves it from any other point in that topic. Untagging it takes it
+out. A point goes, with its summary, when its last paragraph leaves for any reason. Its supporters are
+those whose current response has any of its paragraphs, including later senders. The public sees it
+only while one of them is named or anonymous, even if their copy is kept back. Staff see every point.
+
+A request lists 1 to 1,000 paragraphs, and a summary has 1 to 500 characters. A summary is refused
+with 409 if it's the same as a current paragraph in the consultation, since a quotation would outlast
+its sender's withdrawal, or as another summary in the topic.
+**Nothing finds a name, or part of a quotation, in a summary,** so analysts have to keep those out.
+
+`?like=` keeps the other paragraphs that have at least three quarters of that one's distinct words.
+Spaces, punctuation and symbols separate words, and differences of typing are set aside as they are for
+paragraphs. Start from a short wording, since it finds longer ones that wouldn't find it.
+**It doesn't know meaning.** It misses the same point in other words, and finds "The nearest branch is
+not 38 miles from here.", so read each paragraph before you gather it. It finds little in a script
+that has no spaces, where a whole clause is one word.
+
 ## Routes
 The roles are `respondent`, `analyst`, `supervisor` and `admin`, and each includes those before it. A
 list is `{"items": […], "next": "…"}`, and takes `?limit=` and `?after=` with the last page's `next`.
@@ -63,12 +108,17 @@ These are under `/consultations/:id`:
 | `GET /responses/:id` | analyst | The same for one response, with its exact `text` |
 | `POST /groups/:id/join` | supervisor | `{"groups": [2, 3]}` moves those into this one |
 | `POST /groups/:id/divide` | supervisor | `{"move": {"responses": [4, 5]}}` moves those to a new group, and `{"move": {"paragraph": 6}}` moves all who sent that |
-| `GET /paragraphs` | analyst | The distinct paragraphs, most sent first. It takes `?untagged=true` |
-| `POST /topics`, `DELETE /topics/:id` | analyst | Adds a topic with a `{name}`, or removes one and its tags |
+| `GET /paragraphs` | analyst | The distinct paragraphs, most sent first, each with its `topics` and `points`. It takes any of `?untagged=true`, `?point=ID` and `?like=ID` |
+| `POST /topics`, `DELETE /topics/:id` | analyst | Adds a topic with a `{name}`, or removes one with its tags and points |
 | `PUT` or `DELETE /topics/:id/arguments/:paragraph` | analyst | Tags or untags a paragraph |
+| `POST /topics/:id/points` | analyst | `{summary, paragraphs}` makes a point, and gives `{id, summary}` |
+| `POST /topics/:id/points/:point/paragraphs` | analyst | `{paragraphs}` gathers more into it |
+| `PUT /topics/:id/points/:point` | analyst | `{summary}` rewords it |
+| `DELETE /topics/:id/points/:point` | analyst | Removes it, and untags its paragraphs from that topic |
 | `GET /topics` | anyone | The topics, and how many respondents each has |
-| `GET /topics/:id` | anyone | A topic's arguments, most supported first, each with up to 20 names |
-| `GET /topics/:id/arguments/:paragraph/supporters` | anyone | All of an argument's named supporters |
+| `GET /topics/:id` | anyone | A topic's points and its other tagged paragraphs, each with up to 20 names. The most supported come first, then points, then the highest id |
+| `GET /topics/:id/arguments/:paragraph/supporters` | anyone | All of a paragraph's named supporters, unless it's in one of the topic's points |
+| `GET /topics/:id/points/:point/supporters` | anyone | All of a point's named supporters |
 
 Everyone is counted, whatever their `publication`:
 
@@ -95,6 +145,7 @@ A response can have 100,000 bytes and 1,000 paragraphs. NOTES.md says how letter
 ## Warnings
 - **A tagged confidential paragraph can be confirmed by guessing it.** Whoever sends the same words
   can have their own copy shown in the topic, with a count that includes the confidential sender.
+  If it's in a point, they become a supporter, and the public then sees that point's summary.
 - **The public views have no rate limit,** and count afresh at each call, so put one in front of the
   server. With 23,000 responses and 24 topics, 40 calls at once delayed others by a second.
 
@@ -129,6 +180,8 @@ rows are checked or tested.
 - A response's parts join up to the text that was sent, and a paragraph can't go while anyone has it.
 - No paragraph or group outlasts its last sender, and no respondent's account outlasts their last
   response.
+- No point outlasts its last paragraph. Within a topic, a paragraph is in at most one point, and is
+  tagged while it's there.
 - Every part of a named response is marked as public, and none of a confidential one is. No public
   part of an anonymous one has the sender's name, spelled just as it was given and set off by spaces
   or line breaks. That last check skips a name that has no ASCII letter.
@@ -142,14 +195,18 @@ argument has no more supporters than its topic has respondents.
   wording is shown, tags, regrouping and roles. A plain model predicts the paragraphs, responses,
   groups and topic views after each generated write, in two consultations. After each submission, it
   also checks that nobody else whom a supervisor placed has moved.
+- That a person counts once in a point, that the public sees none that only confidential responses
+  support, and which summaries are refused. The same model predicts these.
+- What `?like=` finds, against a plain count of words.
 - That the views follow the marks, and hide names. Scenes are played twice, with different hidden
-  names, confidential words or signatures, and every route has to give outsiders the same replies.
-  That doesn't cover timing, or the two things that NOTES.md says a hidden letter gives away.
+  names, confidential words, summaries or signatures, and every route has to give outsiders the same
+  replies. That doesn't cover timing, or the two things that NOTES.md says a hidden letter gives away.
 - That a withdrawal leaves no other trace. Every table is compared before a sign-up and after its
   withdrawal, except for one that holds the counters by which rules are checked.
 
 Other tests race requests, look for deadlocks, and inject crashes and lost connections. test/load.py runs two copies with
-400 respondents, and with the largest letters.
+400 respondents, with 20,000 paragraphs, and with the largest letters.
 
 A consultation's writes take turns, and a submission reads the groups that it may join. On a small
-machine, one took 0.2 to 0.5 s beside a campaign of 20,000.
+machine, one took 0.2 to 0.5 s beside a campaign of 20,000. `?like=` reads the words of every
+paragraph in the consultation, and took 0.1 to 0.4 s among 20,000.

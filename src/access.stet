@@ -138,6 +138,18 @@ pub fn sendings(consultation: Int) -> sql.Rows<Sending> {
     """
 }
 
+// Who sent each point's paragraphs. A response is here once for each of its parts that's in a
+// point.
+pub data Support is Row { point_id: Int?, response_id: Int }
+
+pub fn support(consultation: Int) -> sql.Rows<Support> {
+  """
+    select point_id, response_id
+    from {Tags.rows()} join {Parts.rows()} on part.paragraph_id = tag.paragraph_id
+    where consultation_id = {consultation} and point_id is not null
+    """
+}
+
 // A response as staff see it. Not even they have the name of someone who didn't choose to be named.
 pub data Received is Row {
   id: Int,

@@ -75,9 +75,8 @@ fn counted_points(reader: Reader, consultation: Int, topic: Int) -> sql.Rows<Cou
   """
     select true as is_point, id, summary as text,
       array(select paragraph_id from {tags} where point_id = point.id) as paragraphs,
-      (select count(distinct response_id) from {access.sendings(consultation)} sending
-        where sending.paragraph_id in (select paragraph_id from {tags} where point_id = point.id)
-      ) as supporters
+      (select count(distinct response_id) from {access.support(consultation)} support
+        where support.point_id = point.id) as supporters
     from {access.visible_points(reader, consultation)} where topic_id = {topic}
     """
 }

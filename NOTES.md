@@ -1,11 +1,10 @@
 # Notes
 
 ## Open questions
-- **What should `?like=` call a word in Chinese, Japanese, Korean or Thai?** Spaces separate words,
-  but in those scripts they don't tell paragraphs apart. So if copies of a paragraph are spaced
-  differently, its words are those of the copy that was stored first. And a clause with no spaces is
-  one word, so few of its rewordings are found. Counting each character would find more, and more that
-  are unrelated.
+- **Should a confidential sender count toward which paragraph is a point's example?** They do, since
+  the ticket asks for the one that the most people sent, and everyone is counted elsewhere. So the
+  choice can tell the public which of a point's paragraphs somebody unnamed sent, though it only shows
+  someone else's copy. Counting just the public copies would hide that, but could quote a rarer wording.
 
 ### Decided by the owner
 - **A person is an account,** named by an email address. The spec calls for no mail, so addresses
@@ -16,6 +15,8 @@
   somebody unnamed sent a tagged paragraph, and whoever sends one can have their own copy shown, even
   if they guessed it. And ids are serial, so their gaps show how many paragraphs were sent in between.
 - **One Chinese or Korean character isn't a word of a name.**
+- **`?like=` goes by spaces and punctuation in Chinese, Japanese, Korean and Thai too.** If copies of
+  a paragraph are spaced differently, its words are those of the copy that was stored first.
 - **Only a line feed ends a line,** and not a lone carriage return or Unicode's line and paragraph
   separators.
 - **Quoted text counts toward grouping.** Two letters that quote the same long question and answer
@@ -42,6 +43,8 @@
     has one.
 11. No point outlasts its last paragraph.
 12. The public is never shown a point that only confidential responses support.
+13. An example is always one of that point's paragraphs, from a current response.
+14. My name is never put to a wording that I didn't send.
 
 ## Other rules
 - A line is blank if it has nothing visible. Toward a line's 100 letters and digits, a Korean syllable
@@ -53,6 +56,9 @@
   all ASCII is also found inside a longer word. That can keep back a paragraph that isn't signed, as
   when Asa writes "as a". Symbols such as "+" separate a name's words too, and digits aren't letters.
 - An argument is a point, or a tagged paragraph that's in none of that topic's points.
+- Rules 3 and 8 outrank the preferences for a point's example. It's chosen among the copies that the
+  reader may see, and is left out if there are none. An unnamed sender isn't passed over for a later
+  named one: their example has no `name`, even for staff.
 - A summary is shown as it was typed. Spaces, invisible characters and control characters aren't
   "something visible". Repeats count toward a request's 1,000 paragraphs.
 - A summary is compared with paragraphs and other summaries only when it's written. So a new point

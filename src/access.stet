@@ -140,11 +140,11 @@ pub fn sendings(consultation: Int) -> sql.Rows<Sending> {
 
 // Who sent each point's paragraphs. A response is here once for each of its parts that's in a
 // point.
-pub data Support is Row { point_id: Int?, response_id: Int }
+pub data Support is Row { point_id: Int?, paragraph_id: Int, response_id: Int }
 
 pub fn support(consultation: Int) -> sql.Rows<Support> {
   """
-    select point_id, response_id
+    select point_id, tag.paragraph_id, response_id
     from {Tags.rows()} join {Parts.rows()} on part.paragraph_id = tag.paragraph_id
     where consultation_id = {consultation} and point_id is not null
     """
@@ -178,10 +178,14 @@ pub fn wordings(_: Analyst, consultation: Int) -> sql.Rows<Wording> {
     """
 }
 
+// A copy, and the name of its own sender if they chose to be named.
+pub data Quotable is Row { wording: Wording, name: Text? }
+
 // The copies that a topic's view may quote. Staff may read them all.
-pub fn quotable_wordings(reader: Reader, consultation: Int) -> sql.Rows<Wording> {
+pub fn quotable_wordings(reader: Reader, consultation: Int) -> sql.Rows<Quotable> {
   """
-    select response_id, group_id, position, paragraph_id, text
+    select response_id, group_id, position, paragraph_id, text,
+      case when publication = 'named' then name end as name
     from {Parts.rows()} join {Responses.rows()} on response.id = part.response_id
     where consultation_id = {consultation} and (is_public or {reads_all(reader)})
     """

@@ -498,12 +498,14 @@ fn check_shared_text(reply: Reply, model: Model, group: Int, ids: Map<Text, Int>
 }
 
 data Names is Json { items: List<Text> }
+data Example is Json { paragraph: Int, text: Text, name: Text? }
 
 data Argument is Json {
   paragraph: Int? = none,
   text: Text? = none,
   point: Int? = none,
   summary: Text? = none,
+  example: Example? = none,
   supporters: Int,
   named: Names,
 }
@@ -512,12 +514,28 @@ fn names_of(senders: [Entry]) -> Names {
   Names { items: senders.filter(e => e.choice is :named).map(e => copy e.person.full_name) }
 }
 
-fn Model.argument_of(self, point: Point, is_staff: Bool) -> Argument? {
+fn Model.quotable(self, paragraph: Text, is_staff: Bool) -> List<Entry> {
+  @senders(paragraph).filter(e => is_staff or e.may_be_quoted(paragraph))
+}
+
+fn Model.example_of(self, point: Point, ids: Map<Text, Int>, is_staff: Bool) -> Example? {
+  shown = point.paragraphs.filter(p => not @quotable(p, is_staff).is_empty())
+  paragraph = try shown.min_by(p => (-@senders(p).size, ids[p]))
+  sender = @quotable(paragraph, is_staff)[0]
+  Example {
+    paragraph: ids[paragraph],
+    text: earliest_wording([sender], paragraph) else panic("they sent it"),
+    name: if sender.choice is :named { copy sender.person.full_name } else { none },
+  }
+}
+
+fn Model.argument_of(self, point: Point, ids: Map<Text, Int>, is_staff: Bool) -> Argument? {
   senders = @entries.filter(e => e.paragraphs.any(p => point.paragraphs.has(p)))
   if not is_staff and senders.all(e => e.choice is :confidential) { return none }
   Argument {
     point: point.id,
     summary: point.summary,
+    example: @example_of(point, ids, is_staff),
     supporters: senders.size,
     named: names_of(senders),
   }
@@ -531,10 +549,9 @@ fn check_topic(site: Site, model: Model, ids: Map<Text, Int>, topic: Topic) {
   for is_staff in [false, true] {
     var arguments = ungathered.filter_map(paragraph => {
       senders = model.senders(paragraph)
-      quotable = senders.filter(e => is_staff or e.may_be_quoted(paragraph))
       some(Argument {
         paragraph: ids[paragraph],
-        text: try earliest_wording(quotable, paragraph),
+        text: try earliest_wording(model.quotable(paragraph, is_staff), paragraph),
         supporters: senders.size,
         named: names_of(senders),
       })
@@ -543,7 +560,7 @@ fn check_topic(site: Site, model: Model, ids: Map<Text, Int>, topic: Topic) {
     reader = if is_staff { site.admin } else { anonymous() }
     for point in points {
       supporters = reader.get("{site.point_path(point)}/supporters")
-      if model.argument_of(point, is_staff) is some(argument) {
+      if model.argument_of(point, ids, is_staff) is some(argument) {
         expect json.decode_strict<Names>(supporters.body) == argument.named
         arguments.push(argument)
       } else {

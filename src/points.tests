@@ -29,7 +29,15 @@ fn send_reword(analyst: TestClient, point: Int, summary: Str, topic: Str = view)
 }
 
 data Names is json.Json { items: List<Text> }
-data Shown is json.Json { point: Int?, paragraph: Int?, supporters: Int, named: Names }
+data Example is json.Json { paragraph: Int, text: Text, name: Text? }
+
+data Shown is json.Json {
+  point: Int?,
+  example: Example?,
+  paragraph: Int?,
+  supporters: Int,
+  named: Names,
+}
 
 // A topic's view in short, as in "3 | point 1: 2 Ann Bo | paragraph 4: 1". The first number is its
 // respondents.
@@ -193,7 +201,11 @@ test "a point is one argument, and counts each person who now sends any of its p
     expect add_point(al, journey, [1, 3, 4]).status() == 201
     expect anonymous().get(view).int_at("respondents") == 3
     expect anonymous().get(view).json_at("arguments.items")
-      == `[{"point":1,"summary":"` + journey + `","supporters":3,"named":{"items":["Ann","Bo"]}}]`
+      == `[{"point":1,"summary":"`
+        + journey
+        + `","example":{"paragraph":1,"text":"`
+        + unit_38
+        + `","name":"Ann"},"supporters":3,"named":{"items":["Ann","Bo"]}}]`
     expect listed(al, "point=1") == [1, 4, 3] and listed(al, "untagged=true") == []
 
     _ = respondent("Di", no_car)
@@ -303,6 +315,88 @@ test "a point outlasts one withdrawal but not the last, and doesn't return" {
     _ = respondent("Cy", unit_38)
     again = al.get("/consultations/1/paragraphs")
     expect again.json_at("items.0.topics") == "[]" and again.json_at("items.0.points") == "[]"
+  })
+}
+
+// ## Examples
+
+// The reader has to be shown the point.
+fn example_for(reader: TestClient, point: Int = 1, path: Str = view) -> Example? {
+  arguments = json.decode<List<Shown>>(reader.get(path).json_at("arguments.items"))
+  argument = arguments.first_where(each => each.point == some(point)) else panic("it isn't shown")
+  argument.example
+}
+
+fn quoting(paragraph: Int, text: Text, name: Text?) -> Example? {
+  Example { paragraph, text, name }
+}
+
+test "a point's example is its most sent paragraph, which still isn't an argument" {
+  with_topic(al => {
+    _ = (respondent("Ann", unit_38), respondent("Bo", no_car), respondent("Cy", no_car))
+    expect add_point(al, journey, [1, 2]).status() == 201
+    for reader in [anonymous(), al] {
+      expect outline(reader) == "3 | point 1: 3 Ann Bo Cy"
+      expect example_for(reader) == quoting(2, no_car, "Bo")
+      expect reader.get("{tag_path(1, 2)}/supporters").status() == 404
+    }
+  })
+}
+
+test "a person counts once toward an example, and a tie goes to the lowest id" {
+  with_topic(al => {
+    _ = (respondent("Ann", unit_38), respondent("Bo", "{no_car}\n\n{no_car}"))
+    expect add_point(al, journey, [2, 1]).status() == 201
+    expect example_for(anonymous()) == quoting(1, unit_38, "Ann")
+    _ = respondent("Cy", no_car)
+    expect example_for(anonymous()) == quoting(2, no_car, "Bo")
+  })
+}
+
+test "an example is the earliest respondent's first copy, even in a replacement" {
+  with_topic(al => {
+    (ann, _) = (respondent("Ann", evenings), respondent("Bo", unit_38))
+    expect add_point(al, journey, [2]).status() == 201
+    expect example_for(anonymous()) == quoting(2, unit_38, "Bo")
+
+    wrapped = "THE NEAREST UNIT\nIS 38 MILES FROM HERE."
+    expect ann.put(own_response, submission("Ann Lee", "{wrapped}\n\n{unit_38}")).status() == 200
+    expect outline(anonymous()) == "2 | point 1: 2 Ann Lee Bo"
+    expect example_for(anonymous()) == quoting(2, wrapped, "Ann Lee")
+  })
+}
+
+test "examples follow paragraphs as they're gathered and untagged" {
+  with_topic(al => {
+    for name in ["Ann", "Bo"] { _ = respondent(name, unit_38) }
+    _ = (respondent("Cy", no_car), respondent("Di", ward_40))
+    expect add_point(al, "P", [1, 3]).status() == 201 and add_point(al, "Q", [4]).status() == 201
+    expect example_for(anonymous(), 1) == quoting(1, unit_38, "Ann")
+    expect example_for(anonymous(), 2) == quoting(4, ward_40, "Di")
+
+    expect send_gather(al, 2, [1]) == 204
+    expect example_for(anonymous(), 1) == quoting(3, no_car, "Cy")
+    expect example_for(anonymous(), 2) == quoting(1, unit_38, "Ann")
+
+    expect al.delete(tag_path(1, 1)).status() == 204
+    expect example_for(anonymous(), 2) == quoting(4, ward_40, "Di")
+  })
+}
+
+test "only a point has an example, which outlasts a new summary but not its sender's letter" {
+  with_topic(al => {
+    (ann, _) = (respondent("Ann", "{unit_38}\n\n{evenings}"), respondent("Bo", unit_38))
+    expect al.put(tag_path(1, 2), "").status() == 204
+    expect add_point(al, journey, [1]).status() == 201
+    expect example_for(anonymous(), path: "{view}?limit=1") == quoting(1, unit_38, "Ann")
+    next = anonymous().get("{view}?limit=1").text_at("arguments.next")
+    expect anonymous().get("{view}?limit=1&after={next}").json_at("arguments.items")
+      == `[{"paragraph":2,"text":"` + evenings + `","supporters":1,"named":{"items":["Ann"]}}]`
+
+    expect send_reword(al, 1, "Too far.") == 204
+    expect example_for(anonymous()) == quoting(1, unit_38, "Ann")
+    expect ann.put(own_response, submission("Ann", evenings)).status() == 200
+    expect example_for(anonymous()) == quoting(1, unit_38, "Bo")
   })
 }
 

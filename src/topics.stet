@@ -81,17 +81,41 @@ fn counted_points(reader: Reader, consultation: Int, topic: Int) -> sql.Rows<Cou
     """
 }
 
-// An argument has one of these pairs, and JSON leaves out the other.
+// One sender's copy of one of a point's paragraphs.
+data Example is Json, Row { paragraph: Int, text: Text, name: Text? }
+
+// Every sender counts toward a paragraph's rank, but only a copy that the reader may see is quoted.
+// It's none if the point has no such copy.
+fn example_of(reader: Reader, edit tx: Tx, consultation: Int, point: Int) -> Example? {
+  example = try tx.one<Example>("""
+    select paragraph_id as paragraph, text, name
+    from (
+      select paragraph_id, count(distinct response_id) as senders
+      from {access.support(consultation)} where point_id = {point}
+      group by paragraph_id order by senders desc, paragraph_id) ranked
+    cross join lateral (
+      select text, name from {access.quotable_wordings(reader, consultation)} copy
+      where copy.paragraph_id = ranked.paragraph_id order by response_id, position limit 1) earliest
+    order by senders desc, paragraph_id limit 1
+    """)
+  Example { ..example, text: letter.quoted(example.text) }
+}
+
+// An argument has a point's fields or a paragraph's, and JSON leaves out the others.
 data Subject is Json {
   point: Int? = none,
   summary: Text? = none,
+  example: Example? = none,
   paragraph: Int? = none,
   text: Text? = none,
 }
 
-fn Counted.subject(self) -> Subject {
-  if @is_point { return Subject { point: @id, summary: @text } }
-  Subject { paragraph: @id, text: letter.quoted(@text) }
+fn Counted.subject(self, reader: Reader, edit tx: Tx, consultation: Int) -> Subject {
+  if not @is_point {
+    return Subject { paragraph: @id, text: letter.quoted(@text) }
+  }
+
+  Subject { point: @id, summary: @text, example: example_of(reader, edit tx, consultation, @id) }
 }
 
 // `supporters` counts everyone. `named` is the first page of those who chose to be named.
@@ -110,7 +134,7 @@ fn show(reader: Reader, edit tx: Tx, consultation: Int, topic: Int, paging: Pagi
     """
   page = tx.page<Counted>(rows, "supporters desc, is_point desc, id desc", paging.page())
   items = page.items.map(counted => Argument {
-    subject: format.Flat(counted.subject()),
+    subject: format.Flat(counted.subject(reader, edit tx, consultation)),
     supporters: counted.supporters,
     named: names(edit tx, counted.paragraphs, db.PageRequest { limit: 20 }),
   })

@@ -400,7 +400,70 @@ test "only a point has an example, which outlasts a new summary but not its send
   })
 }
 
+test "an unnamed sender's example has nobody's name, and only staff get a confidential one" {
+  with_topic(al => {
+    con = respondent("Con", "TOO FAR.", "confidential")
+    ann = respondent("Ann", "too far.", "anonymous")
+    bo = respondent("Bo", "Too \u{202e}far.")
+    expect add_point(al, journey, [1]).status() == 201
+    expect example_for(al) == quoting(1, "TOO FAR.", none)
+    for reader in [anonymous(), con] {
+      expect reader.get(view).json_at("arguments.items.0.example")
+        == `{"paragraph":1,"text":"too far."}`
+    }
+
+    expect ann.delete(own_response).status() == 204
+    expect example_for(anonymous()) == quoting(1, "Too far.", "Bo")
+    expect bo.put(own_response, submission("Bo", "Too far.", "anonymous")).status() == 200
+    expect example_for(anonymous()) == quoting(1, "Too far.", none)
+  })
+}
+
+test "the public's example passes over a paragraph until it has a copy that they may see" {
+  with_topic(al => {
+    signed = "It is too far for Ann."
+    _ = respondent("Con", "{unit_38}\n\n{signed}", "confidential")
+    _ = respondent("Ann", signed, "anonymous")
+    expect add_point(al, journey, [1, 2]).status() == 201
+    expect example_for(al) == quoting(2, signed, none)
+    expect anonymous().get(view).json_at("arguments.items")
+      == `[{"point":1,"summary":"` + journey + `","supporters":2,"named":{"items":[]}}]`
+
+    _ = respondent("Bo", unit_38.upper_ascii())
+    _ = respondent("Cy", signed, "confidential")
+    expect example_for(al) == quoting(2, signed, none)
+    expect example_for(anonymous()) == quoting(1, unit_38.upper_ascii(), "Bo")
+
+    // Each paragraph now has one public copy, so the hidden senders decide.
+    _ = respondent("Di", signed.upper_ascii())
+    expect example_for(anonymous()) == quoting(2, signed.upper_ascii(), "Di")
+  })
+}
+
 // ## Races and faults
+
+test "an example has its own sender's name while letters are being replaced and withdrawn" {
+  with_topic(al => {
+    (ann, bo) = (respondent("Ann", "Too far."), respondent("Bo", "TOO FAR."))
+    expect add_point(al, journey, [1]).status() == 201
+    (withdrawn, replaced, seen) = simulate(only: [], () => {
+      tasks.all(
+        () => ann.delete(own_response).status(),
+        () => bo.put(own_response, submission("Bo", "too far.", "anonymous")).status(),
+        () => List.filled_by(4, _ => example_for(anonymous())),
+      )
+    })
+
+    expect withdrawn == 204 and replaced == 200
+    sent = [
+      quoting(1, "Too far.", "Ann"),
+      quoting(1, "TOO FAR.", "Bo"),
+      quoting(1, "too far.", none),
+    ]
+    expect seen.all(example => sent.has(example))
+    expect example_for(anonymous()) == sent[2]
+  })
+}
 
 test "of two analysts who write the same summary at once, one is refused" {
   with_topic(al => {

@@ -104,3 +104,23 @@ test "no public reply depends on the summary of a point that's only supported in
     worlds.also_get(short_pages + ["{view}/points/1/supporters"])
   })
 }
+
+// The hidden letter comes first, and has both of the point's paragraphs. Bo has only the second.
+test "no public reply depends on the hidden copy that staff get as a point's example" {
+  set_time_limit(5m)
+  two_worlds.run(with_consultation, worlds => {
+    (con, admin) = (signed_up("con"), logged_in("admin"))
+    _ = worlds.secretly_either(
+      owner: con,
+      outsiders: [anonymous()],
+      () => send(con, "Abe", "Aah.\n\nyes.", "confidential"),
+      () => send(con, "Zoë", "Zigzags.\n\nYES.", "confidential"),
+    )
+    _ = send(admin, "Bo", "Yes.", "named")
+    tag(admin, [])
+    expect scene.add_point(admin, "Agreed.", [1, 2]).status() == 201
+    expect anonymous().get(view).json_at("arguments.items.0.example")
+      == `{"paragraph":2,"text":"Yes.","name":"Bo"}`
+    worlds.also_get(short_pages)
+  })
+}

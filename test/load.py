@@ -175,6 +175,8 @@ def rewordings(admin, tokens):
     call("DELETE", f"{base}/response", tokens[0], status=204)
     assert [each["supporters"] for each in call("GET", topic)["arguments"]["items"]] == [19]
     assert call("GET", f"{topic}/points/{point}/supporters")["items"] == [f"Person {p}" for p in range(2, 20, 2)]
+    example = call("GET", topic)["arguments"]["items"][0]["example"]
+    assert example == {"paragraph": sent[1000], "text": forms[0].format(1000)}
 
     most_words = " ".join(f"{n:04x}" for n in range(20_000))
     submit(base, tokens[1], 1, most_words, status=200)
@@ -186,6 +188,22 @@ def rewordings(admin, tokens):
     report("Rewordings")
 
 
+def largest_examples(admin, tokens):
+    """A full page of points, each with an example of 100,000 bytes."""
+    base = open_consultation(admin)
+    topic = tag_most_sent(base, admin, 0)
+    expected = []
+    for person in range(50):
+        text = f"{person:03}" + "\x01" * 99_997
+        response = call("GET", f"{base}/responses/{submit(base, tokens[person], person, text)}", admin)
+        paragraph = response["additions"][0]["paragraph"]
+        call("POST", f"{topic}/points", admin, {"summary": f"Point {person}", "paragraphs": [paragraph]}, 201)
+        name = {} if person % 2 else {"name": f"Person {person}"}
+        expected.append({"paragraph": paragraph, "text": text} | name)
+    assert [each["example"] for each in call("GET", topic)["arguments"]["items"]] == expected[::-1]
+    report("Largest examples")
+
+
 servers = []
 try:
     for port in PORTS:
@@ -195,6 +213,7 @@ try:
     campaigns(admin, tokens)
     largest_letters(admin, at_once(sign_up, range(PEOPLE, PEOPLE + 52), workers=4))
     rewordings(admin, at_once(sign_up, range(PEOPLE + 52, PEOPLE + 72), workers=4))
+    largest_examples(admin, at_once(sign_up, range(PEOPLE + 72, PEOPLE + 122), workers=4))
 finally:
     for server in servers:
         server.terminate()

@@ -63,7 +63,22 @@ Make a point of those two. Then add Ed's, which only a reader would find, and im
 
 The last call prints:
 
-    {"id":2,"name":"Travel","respondents":3,"arguments":{"items":[{"point":1,"summary":"The journey is too long.","supporters":3,"named":{"items":["Cy","Di","Ed"]}}]}}
+    {"id":2,"name":"Travel","respondents":3,"arguments":{"items":[{"point":1,"summary":"The journey is too long.","example":{"paragraph":4,"text":"The nearest branch is 38 miles from here.","name":"Cy"},"supporters":3,"named":{"items":["Cy","Di","Ed"]}}]}}
+
+The **example** is one sender's wording of one of the point's paragraphs. It's the paragraph that the
+most people sent, and then the one with the lowest id, in its earliest respondent's first copy. It's
+chosen afresh at each call, so if Flo sends Ed's paragraph too:
+
+    send Flo 'IT TAKES ME TWO HOURS BY BUS.'
+    curl -s 127.0.0.1:8080/consultations/1/topics/2
+
+the point has:
+
+    "example":{"paragraph":6,"text":"It takes me two hours by bus.","name":"Ed"}
+
+Everyone counts toward that choice, but only a copy that the reader may see is quoted (see the table
+of `publication` below). So the public may get a different example from staff's, or no `example` at
+all. It has no `name` unless its sender chose to be named.
 
 Gathering a paragraph tags it, and moves it from any other point in that topic. Untagging it takes it
 out. A point goes, with its summary, when its last paragraph leaves for any reason. Its supporters are
@@ -116,7 +131,7 @@ These are under `/consultations/:id`:
 | `PUT /topics/:id/points/:point` | analyst | `{summary}` rewords it |
 | `DELETE /topics/:id/points/:point` | analyst | Removes it, and untags its paragraphs from that topic |
 | `GET /topics` | anyone | The topics, and how many respondents each has |
-| `GET /topics/:id` | anyone | A topic's points and its other tagged paragraphs, each with up to 20 names. The most supported come first, then points, then the highest id |
+| `GET /topics/:id` | anyone | A topic's points and its other tagged paragraphs, each with up to 20 names, and a point with its example. The most supported come first, then points, then the highest id |
 | `GET /topics/:id/arguments/:paragraph/supporters` | anyone | All of a paragraph's named supporters, unless it's in one of the topic's points |
 | `GET /topics/:id/points/:point/supporters` | anyone | All of a point's named supporters |
 
@@ -146,6 +161,7 @@ A response can have 100,000 bytes and 1,000 paragraphs. NOTES.md says how letter
 - **A tagged confidential paragraph can be confirmed by guessing it.** Whoever sends the same words
   can have their own copy shown in the topic, with a count that includes the confidential sender.
   If it's in a point, they become a supporter, and the public then sees that point's summary.
+  A point's choice of example can also show which of its paragraphs somebody unnamed sent.
 - **The public views have no rate limit,** and count afresh at each call, so put one in front of the
   server. With 23,000 responses and 24 topics, 40 calls at once delayed others by a second.
 
@@ -197,6 +213,8 @@ argument has no more supporters than its topic has respondents.
   also checks that nobody else whom a supervisor placed has moved.
 - That a person counts once in a point, that the public sees none that only confidential responses
   support, and which summaries are refused. The same model predicts these.
+- Which example a point has, that it's a current copy of one of its paragraphs, and that any name is
+  that copy's sender's. The same model predicts these, for staff and for the public.
 - What `?like=` finds, against a plain count of words.
 - That the views follow the marks, and hide names. Scenes are played twice, with different hidden
   names, confidential words, summaries or signatures, and every route has to give outsiders the same

@@ -173,10 +173,10 @@ def rewordings(admin, tokens):
     assert listed(f"like={alike[0]}&point={point}") == newest
     assert listed(f"like={alike[0]}&untagged=true") == []
     call("DELETE", f"{base}/response", tokens[0], status=204)
-    assert [each["supporters"] for each in call("GET", topic)["arguments"]["items"]] == [19]
+    [argument] = call("GET", topic)["arguments"]["items"]
+    assert argument["supporters"] == 19
+    assert argument["example"] == {"paragraph": sent[1000], "text": forms[0].format(1000)}
     assert call("GET", f"{topic}/points/{point}/supporters")["items"] == [f"Person {p}" for p in range(2, 20, 2)]
-    example = call("GET", topic)["arguments"]["items"][0]["example"]
-    assert example == {"paragraph": sent[1000], "text": forms[0].format(1000)}
 
     most_words = " ".join(f"{n:04x}" for n in range(20_000))
     submit(base, tokens[1], 1, most_words, status=200)

@@ -222,8 +222,9 @@ argument has no more supporters than its topic has respondents.
 - That a withdrawal leaves no other trace. Every table is compared before a sign-up and after its
   withdrawal, except for one that holds the counters by which rules are checked.
 
-Other tests race requests, look for deadlocks, and inject crashes and lost connections. test/load.py runs two copies with
-400 respondents, with 20,000 paragraphs, and with the largest letters.
+Other tests race requests, look for deadlocks, and inject crashes and lost connections. test/load.py
+runs two copies with 400 respondents and with 20,000 paragraphs, and test/largest.py with the largest
+letters and examples.
 
 A consultation's writes take turns, and a submission reads the groups that it may join. On a small
 machine, one took 0.2 to 0.5 s beside a campaign of 20,000. `?like=` reads the words of every

@@ -1,117 +1,8 @@
 #!/usr/bin/env python3
-"""Runs two copies of the built server on one database, with a real-sized campaign, with 20,000
-rewordings, and with the largest letters that the limits allow."""
-import http.client
-import json
-import os
-import subprocess
-import time
-from concurrent.futures import ThreadPoolExecutor
-from itertools import count
+"""Tries a real-sized campaign, and 20,000 rewordings."""
+from harness import at_once, call, open_consultation, report, run, submit, tag_most_sent
 
-PORTS = [int(os.environ["PORT"]), int(os.environ["PORT"]) + 1]
-PASSWORD = "a long password"
 PEOPLE = 400
-calls = count()
-slowest = {}
-
-
-def start(port):
-    settings = {"PORT": str(port), "ADMIN_EMAIL": "admin@example.com", "ADMIN_PASSWORD": PASSWORD}
-    server = subprocess.Popen(
-        [os.environ["PROGRAM"]], env=os.environ | settings, stdout=subprocess.PIPE,
-        stderr=open(f"server-{port}.log", "w"))
-    assert server.stdout.readline().startswith(b"ready")
-    return server
-
-
-def call(method, path, token=None, body=None, status=200):
-    headers = {"content-type": "application/json"}
-    if token:
-        headers["authorization"] = f"Bearer {token}"
-    connection = http.client.HTTPConnection("127.0.0.1", PORTS[next(calls) % 2], timeout=60)
-    began = time.monotonic()
-    connection.request(method, path, None if body is None else json.dumps(body), headers)
-    reply = connection.getresponse()
-    text = reply.read()
-    connection.close()
-    route = method + " " + "/".join(":id" if word.isdigit() else word for word in path.split("/"))
-    slowest[route] = max(slowest.get(route, 0), time.monotonic() - began)
-    assert reply.status == status, (method, path, reply.status, text[:300])
-    return json.loads(text) if text else None
-
-
-def at_once(function, items, workers=8):
-    with ThreadPoolExecutor(workers) as pool:
-        return list(pool.map(function, items))
-
-
-def report(title):
-    print(f"{title}, slowest call to each route:")
-    for route, seconds in slowest.items():
-        print(f"  {seconds * 1000:6.0f} ms  {route}")
-    slowest.clear()
-
-
-def sign_up(person):
-    login = {"email": f"person{person}@example.com", "password": PASSWORD}
-    return call("POST", "/accounts", body=login, status=201)["token"]
-
-
-def submit(base, token, person, text, status=201):
-    body = {"name": f"Person {person}", "publication": ["named", "anonymous"][person % 2], "text": text}
-    return call("PUT", f"{base}/response", token, body, status)["id"]
-
-
-def open_consultation(admin):
-    return "/consultations/%d" % call("POST", "/consultations", admin, {"title": "Libraries"}, 201)["id"]
-
-
-def tag_most_sent(base, admin, how_many):
-    topic = f"{base}/topics/%d" % call("POST", f"{base}/topics", admin, {"name": "Hours"}, 201)["id"]
-    for paragraph in call("GET", f"{base}/paragraphs", admin)["items"][:how_many]:
-        call("PUT", f"{topic}/arguments/{paragraph['id']}", admin, status=204)
-    return topic
-
-
-def largest_letters(admin, tokens):
-    """A full page of letters, each of 100,000 bytes and 1,000 paragraphs, half of them shared."""
-    base = open_consultation(admin)
-
-    def letter(person):
-        lines = [f"{person if n % 2 else 0:03} {n:03} " + "é" * 45 + "\n\n" for n in range(1000)]
-        return "".join(lines)
-
-    assert len(letter(1).encode()) == 100_000
-    ids = at_once(lambda p: submit(base, tokens[p], p, letter(p + 1)), range(50), workers=2)
-    submit(base, tokens[0], 0, letter(99), status=200)
-    submit(base, tokens[50], 50, "\x01" * 100_000)  # JSON spells each of these with six bytes.
-    submit(base, tokens[51], 51, "é" * 50_000)
-    most_words = " ".join(first + second for first in "abc" for second in "defghijklmnopqrstuvwxyz")[:200]
-    for text in ["a " * 50_000, ("a " * 49 + "\n\n") * 1000]:
-        call("PUT", f"{base}/response", tokens[51], {"name": most_words, "publication": "anonymous", "text": text})
-    group = call("GET", f"{base}/groups", admin)["items"][0]
-    assert group["responses"] == 50
-    path = f"{base}/groups/{group['id']}"
-    assert len(call("GET", f"{path}/text", admin)["items"]) == 50
-    assert all(len(each["additions"]) == 500 for each in call("GET", f"{path}/responses", admin)["items"])
-    apart = call("POST", f"{path}/divide", admin, {"move": {"responses": ids[:25]}}, 201)
-    call("POST", f"{path}/join", admin, {"groups": [apart["id"]]})
-    assert call("GET", f"{base}/responses/{ids[7]}", admin)["text"] == letter(8)
-    assert call("GET", tag_most_sent(base, admin, 50))["respondents"] == 50
-
-    # This has 1,000 lines and no blank one, and is only like what one placed response added.
-    added = letter(8).split("\n\n")[1::2]
-    pasted = "\n".join(added + [f"{n:03} " + "ü" * 48 for n in range(499)] + ["x" * 101])
-    assert len(pasted.encode()) == 100_000
-    follower = call("GET", f"{base}/responses/{submit(base, tokens[51], 51, pasted, status=200)}", admin)
-    assert (follower["group"], len(follower["shared"]), follower["text"]) == (group["id"], 500, pasted)
-    submit(base, tokens[50], 50, "a\n" * 50_000, status=200)
-    too_many = {"name": "Bo", "publication": "named", "text": "a\n" * 49_949 + "x" * 102}
-    call("PUT", f"{base}/response", tokens[50], too_many, status=400)
-    for token in tokens[:52]:
-        call("DELETE", f"{base}/response", token, status=204)
-    report("Largest letters")
 
 
 def campaigns(admin, tokens):
@@ -188,33 +79,4 @@ def rewordings(admin, tokens):
     report("Rewordings")
 
 
-def largest_examples(admin, tokens):
-    """A full page of points, each with an example of 100,000 bytes."""
-    base = open_consultation(admin)
-    topic = tag_most_sent(base, admin, 0)
-    expected = []
-    for person in range(50):
-        text = f"{person:03}" + "\x01" * 99_997
-        response = call("GET", f"{base}/responses/{submit(base, tokens[person], person, text)}", admin)
-        paragraph = response["additions"][0]["paragraph"]
-        call("POST", f"{topic}/points", admin, {"summary": f"Point {person}", "paragraphs": [paragraph]}, 201)
-        name = {} if person % 2 else {"name": f"Person {person}"}
-        expected.append({"paragraph": paragraph, "text": text} | name)
-    assert [each["example"] for each in call("GET", topic)["arguments"]["items"]] == expected[::-1]
-    report("Largest examples")
-
-
-servers = []
-try:
-    for port in PORTS:
-        servers.append(start(port))
-    admin = call("POST", "/login", body={"email": "admin@example.com", "password": PASSWORD})["token"]
-    tokens = at_once(sign_up, range(PEOPLE), workers=4)
-    campaigns(admin, tokens)
-    largest_letters(admin, at_once(sign_up, range(PEOPLE, PEOPLE + 52), workers=4))
-    rewordings(admin, at_once(sign_up, range(PEOPLE + 52, PEOPLE + 72), workers=4))
-    largest_examples(admin, at_once(sign_up, range(PEOPLE + 72, PEOPLE + 122), workers=4))
-finally:
-    for server in servers:
-        server.terminate()
-        server.wait()
+run((campaigns, PEOPLE), (rewordings, 20))

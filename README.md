@@ -166,30 +166,34 @@ A response can have 100,000 bytes and 1,000 paragraphs. NOTES.md says how letter
   server. With 23,000 responses and 24 topics, 40 calls at once delayed others by a second.
 
 ## What's proved, checked and tested
-**Proved**, for every input:
-- A letter is cut at the blank lines between its paragraphs, between the lines of a run that has a
-  wide line, and nowhere else. Its parts join up to exactly that letter. Which lines are wide, by
-  their count of letters and digits, is only tested.
-- No part of a confidential response is marked as public, and every part of a named one is. An
-  anonymous response's part is public exactly when neither the sender's whole name nor any of its
-  words is found in it. Each is found wherever it stands as words of its own, and wherever some words
-  in a row have just its letters. A name that's only punctuation may not be found. Picking out a
-  name's words, evening out case and accents, and splitting the text into words are only tested.
-- A submission that succeeds has given the database its letter's parts, in order and with those
-  marks.
-- A request can only ask to change the content of its caller's own response, or to delete their own
-  account. A withdrawal that succeeds has run the step that erases that response. It has removed a
-  respondent's account exactly if it then found no other response. Deleting an account runs that
-  step for each response that was found.
-- Given how a letter compares with each group that was found, one is chosen exactly when one is like
-  it, and no group that's like it shares more. Short paragraphs in common aren't enough, unless the
-  texts have just the same paragraphs. The only other groups that it brings along are those that were
-  found to be a lone response that no supervisor placed. Finding and measuring the groups, the
-  threshold for being alike, and turning to the responses that a supervisor placed when no group is
-  alike, are only tested.
+A letter is stored in **parts**, each of which is its sender's own copy of one paragraph. A part is
+**marked as public** if the public may be shown it once it's tagged.
 
-The proofs stop at the SQL. They can't see which rows a statement reads or changes, so the rules about
-rows are checked or tested.
+**Proved**, for every input:
+- **Cutting.** A letter's parts join up to exactly that letter. It's cut at the blank lines between its
+  paragraphs, between the lines of a run that has a wide line, and nowhere else. Which lines are wide
+  is only tested.
+- **Publication.** Every part of a named response is marked as public, and no part of a confidential
+  one is. An anonymous sender's part is marked as public exactly when neither their name nor a word of
+  it is found there.
+- **Finding a name.** A name, or a word of it, is found wherever it stands as words of its own, or
+  some words in a row have just its letters. A name that's only punctuation may be missed. Splitting
+  names and text into words, and evening out case and accents, are only tested, and do miss some
+  names (see REVIEWS.md).
+- **Saving.** A submission that succeeds has handed the database all of its letter's parts, in order
+  and with those marks.
+- **Ownership.** The only response that a request can ask to replace or withdraw is its caller's, and
+  so is the only account that it can ask to delete.
+- **Withdrawing.** A withdrawal that succeeds has called the code for erasing that response, and has
+  removed a respondent's account exactly if it then found no other response. Deleting an account calls
+  that code for each response that was found. That the code erases anything is only tested.
+- **Choosing a group.** Of the groups that a letter is compared with, the one that's chosen is like it,
+  and none that's like it shares more long text. None is chosen only if none is like it. The chosen
+  group shares a long paragraph with the letter, or has just the same paragraphs. Any other group
+  that's chosen to come along was found to be a lone response that no supervisor placed.
+
+The proofs stop at the SQL. They can't see which rows a statement reads or changes. So nothing is
+proved about what's kept, counted or shown, including a point's example.
 
 **Checked by the database** at every commit:
 - An account has at most one response in a consultation, and every response has an account.
@@ -207,6 +211,8 @@ argument has no more supporters than its topic has respondents.
 
 **Only tested:**
 - Which parts are the same paragraph, and bringing stored letters up to date after an upgrade.
+- The rest of grouping: finding and measuring the groups, what counts as long or alike, putting a
+  letter in the chosen group, following a supervisor's placing, and when a replacement keeps its group.
 - That each count is exact, that a withdrawal leaves other people's responses and tags alone, whose
   wording is shown, tags, regrouping and roles. A plain model predicts the paragraphs, responses,
   groups and topic views after each generated write, in two consultations. After each submission, it
@@ -219,6 +225,8 @@ argument has no more supporters than its topic has respondents.
 - That the views follow the marks, and hide names. Scenes are played twice, with different hidden
   names, confidential words, summaries or signatures, and every route has to give outsiders the same
   replies. That doesn't cover timing, or the two things that NOTES.md says a hidden letter gives away.
+  Nor does it cover the choice of an example, which can show what somebody unnamed sent, or that a
+  paragraph has a word of an anonymous sender's name.
 - That a withdrawal leaves no other trace. Every table is compared before a sign-up and after its
   withdrawal, except for one that holds the counters by which rules are checked.
 

@@ -159,6 +159,35 @@ test "rewordings are found among stored letters" {
   })
 }
 
+// What a build from before `reread_for_endings_and_footnotes` stored. Five anonymous people signed
+// a paragraph each, and all are public and tagged.
+const inflected_rows: Sql = """
+  do $$ begin
+  create table sent (person, name, text) as values
+    (1, 'Пётр Семёнов', 'Заявление от Петра Семенова'),
+    (2, 'Jan Novák', 'Za Jana Novaka'),
+    (3, 'Eva Müller', 'Mullers Hof'),
+    (4, 'Ali Yılmaz', 'YILMAZLAR'),
+    (5, 'Jose Garcia', 'Submitted by J. García¹, University of Leeds');
+  insert into consultation (title) values ('Hospitals');
+  insert into st_member (id, name, stamp) select 'm' || person, person, '' from sent;
+  insert into letter_group (consultation_id) select 1 from sent;
+  insert into response (consultation_id, member_id, name, publication, digest, group_id, is_pinned)
+  select 1, 'm' || person, name, 'anonymous', sha256(convert_to(text, 'UTF8')), person, false
+  from sent order by person;
+  insert into paragraph (consultation_id, fingerprint, weight)
+  select 1, sha256(convert_to(text, 'UTF8')), 0 from sent order by person;
+  insert into part select person, 0, person, text, true from sent;
+  insert into topic (consultation_id, name, name_key) values (1, 'Wards', 'wards');
+  insert into tag select 1, 1, id from paragraph;
+  drop table sent;
+  end $$
+  """
+
+test "a stored paragraph is kept back if its sender's name has an ending or a footnote" {
+  with_upgrade(18, inflected_rows, () => scene.expect_all_kept_back(logged_in("admin"), 5))
+}
+
 // What a later upgrade may find. Paragraph 2 is to be merged into paragraph 1. In topics 1 and 2
 // only it is in a point, in topic 3 only the other is, and in topic 4 both are.
 const gathered_rows: Sql = """

@@ -122,6 +122,38 @@ test "the public isn't shown a paragraph that has a word of its anonymous sender
   })
 }
 
+test "a name is kept back though it has other accents, and an ending or a footnote" {
+  with_consultation(() => {
+    for i, (name, text) in [
+      ("Пётр Семёнов", "Заявление от Петра Семенова"),
+      ("Jan Novák", "Za Jana Novaka"),
+      ("Eva Müller", "Mullers Hof"),
+      ("Ali Yılmaz", "YILMAZLAR"),
+      ("Jose Garcia", "Submitted by J. García¹, University of Leeds"),
+    ] {
+      sent = submission(name, text, "anonymous")
+      expect signed_up("person{i}").put(own_response, sent).status() == 201
+    }
+
+    scene.expect_all_kept_back(tag_everything(), 5)
+  })
+}
+
+test "a short or ASCII word of a name doesn't keep back the longer words that have its letters" {
+  with_consultation(() => {
+    for i, (name, text) in [
+      ("Lê Thị Mai", "People need this unit."),
+      ("Dr Ann M. Smith", "The annual cost of ward M is low."),
+    ] {
+      sent = submission(name, text, "anonymous")
+      expect signed_up("person{i}").put(own_response, sent).status() == 201
+    }
+
+    _ = tag_everything()
+    expect anonymous().get(view).int_at("arguments.items.size") == 2
+  })
+}
+
 test "a word of a name hides only its owner's copy, and they're still counted" {
   with_consultation(() => {
     sent = submission("May Green", "The unit may close.", "anonymous")

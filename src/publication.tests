@@ -117,12 +117,14 @@ const separators: List<Text> = [" ", "\u{a0}", "\u{3000}", ", ", ".", "-", "‑"
 // None of these is a letter, or ends a word.
 const padding: List<Text> = ["", "\u{ad}", "\u{200d}", "\u{3164}"]
 
-fn Word.given(self) -> Text {
-  letters = ([@first] + @rest).map(typed => {
-    forms = typed.letter.forms.filter(form => form.lower_ascii() != "ss")  // That's two letters.
-    forms[typed.given.form % forms.size] + padding[typed.given.gap % padding.size]
-  })
+// The letter with no gap after it.
+fn Typing.in_word(self, letter: Letter) -> Text {
+  forms = letter.forms.filter(form => form.lower_ascii() != "ss")  // That's two letters.
+  forms[@form % forms.size] + padding[@gap % padding.size]
+}
 
+fn Word.given(self) -> Text {
+  letters = ([@first] + @rest).map(typed => typed.given.in_word(typed.letter))
   letters.join("") + separators[@separator % separators.size]
 }
 
@@ -138,3 +140,49 @@ test "any one word of a name keeps a paragraph back, and an initial doesn't" (wo
     expect is_public(:anonymous, name, part) == word.rest.is_empty()
   }
 }
+
+type LongWord = List<Typed> where 4 <= it.size <= 8
+
+test "a long word of a name is found inside a longer one, unless it's all ASCII" (word: LongWord) {
+  given = word.map(typed => typed.given.in_word(typed.letter)).join("")
+  signed = word.map(typed => typed.signed.in_word(typed.letter)).join("")
+  is_ascii = given.chars.all(c => Int(c) < 128 or padding.has("{c}"))
+  (prefix, ending) = each(("", "a"), ("Mc", ""), ("z", "ův"))
+  expect is_public(:anonymous, "Jan {given}", "From {prefix}{signed}{ending}.") == is_ascii
+}
+
+test "a word's letters are counted, and judged to be ASCII, as they were given" {
+  expect not is_public(:anonymous, "Eva Weiß", "Weissens Hof")
+  expect is_public(:anonymous, "Eva Süß", "I live in Sussex.")
+  expect is_public(:anonymous, "Zoe\u{308}", "The Zoetrope is closing.")
+  expect not is_public(:anonymous, "Zoë", "Zoës Meinung")
+  expect is_public(:anonymous, "Zoë Smi\u{ad}th", "From the Smiths")
+}
+
+// Its letters are there, but not inside any one word.
+expect is_public(:anonymous, "René", "More buses are needed.")
+
+const footnotes: List<Text> = ["¹", "²", "³", "⁴", "⁵⁶", "⁷,⁸", "⁹⁰", "⁽¹⁾", "\u{200b}¹"]
+
+test "a footnote number hides no name" (first: Typed, rest: List<Typed>) {
+  letters = [first] + rest
+  name = letters.map(typed => typed.given.of(typed.letter)).join("")
+  signature = letters.map(typed => typed.signed.in_word(typed.letter)).join("")
+  note = each(footnotes)
+  expect not is_public(:anonymous, name, "From {signature}{note}, Leeds")
+  expect not is_public(:anonymous, name, "{note}{signature}{note}Leeds")
+  expect not is_public(:anonymous, name + note, "From {signature}, Leeds")
+}
+
+test "no symbol hides the name that it's joined to" {
+  for code in 0..0x20000 {
+    c = Char.of(u32(code)) else continue
+    if unicode.is_punctuation_or_symbol(c) or unicode.category(c).label is "No" | "Nl" {
+      expect not is_public(:anonymous, "Jose Garcia", "From {c}García{c}")
+    }
+  }
+}
+
+// Symbols can also spell a name.
+expect not is_public(:anonymous, "Ann42", "From Ann⁴²")
+expect not is_public(:anonymous, "Ann", "From Ⓐⓝⓝ")

@@ -52,9 +52,11 @@
 - Two paragraphs are the same if they differ only in wrapping, spacing, case, the style of quotation
   marks, invisible characters or how an accent was typed. "Now here" isn't "nowhere", and single
   quotation marks aren't double ones.
-- A name, or a word of it, is found whatever its case, accents, spaces and punctuation. One that isn't
-  all ASCII is also found inside a longer word. That can keep back a paragraph that isn't signed, as
-  when Asa writes "as a". Symbols such as "+" separate a name's words too, and digits aren't letters.
+- A name, or a word of it, is found whatever its case, accents, spaces and punctuation. That can keep
+  back a paragraph that isn't signed, as when Asa writes "as a". Symbols such as "+" separate a name's
+  words too, and digits and vowel signs aren't letters. "ё" is an accented "е", but "й" is its own letter.
+- Each word of a name is judged by itself to be ASCII or not, so Zoë Smith isn't found in "Smiths". Its
+  letters are counted as they were given, so "Süß" has three.
 - An argument is a point, or a tagged paragraph that's in none of that topic's points.
 - Rules 3 and 8 outrank the preferences for a point's example. It's chosen among the copies that the
   reader may see, and is left out if there are none. An unnamed sender isn't passed over for a later

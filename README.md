@@ -146,6 +146,11 @@ Everyone is counted, whatever their `publication`:
 Spaces and punctuation separate a name's words, and only a word of two or more letters counts. So
 "Dr Ann M. Smith" is found in "Yours, Ann" and "A. Smith", but not in "ward M" or "annual". That also
 hides some of what a May or a Green writes. Counts, and other people's copies, aren't affected.
+A word that isn't all ASCII is also found inside a longer one. If it has four or more letters, that's
+so whatever the case and accents of either, so "Novák" is found in "NOVAKA", and "René" in "renewal". A
+shorter one has to keep its accents, so "Zoë" is found in "Zoës", but "Lê" isn't in "people". A raised
+footnote number or another symbol doesn't hide a name, as in "García¹".
+
 One Chinese or Korean character isn't a word of a name, so an anonymous "김 민수" or "王 伟" who signs
 with just the surname is published. So is "山田太郎" as "山田", since that name has no space.
 **A nickname, an address or a phone number isn't found,** so analysts should look before they tag.
@@ -177,9 +182,10 @@ A letter is stored in **parts**, each of which is its sender's own copy of one p
   one is. An anonymous sender's part is marked as public exactly when neither their name nor a word of
   it is found there.
 - **Finding a name.** A name, or a word of it, is found wherever it stands as words of its own, or
-  some words in a row have just its letters. A name that's only punctuation may be missed. Splitting
-  names and text into words, and evening out case and accents, are only tested, and do miss some
-  names (see REVIEWS.md).
+  some words in a row have just its letters. A word of four or more letters that isn't all ASCII is
+  found inside a longer one too. A name that's only punctuation may be missed. Splitting names and
+  text into words, counting letters, setting footnote numbers apart, and evening out case and accents
+  are only tested.
 - **Saving.** A submission that succeeds has handed the database all of its letter's parts, in order
   and with those marks.
 - **Ownership.** The only response that a request can ask to replace or withdraw is its caller's, and

@@ -193,5 +193,9 @@ pub Migrations is db.Schema {
         update consultation set is_stale = true
         """,
     ).block_rollback(),
+
+    // An older build would publish a name that has other accents, and something joined to it.
+    db.step("reread_for_endings_and_footnotes", "update consultation set is_stale = true")
+      .block_rollback(),
   ]
 }

@@ -16,12 +16,16 @@ pub fn is_public(publication: Publication, name: Str, part: Str) -> Bool {
   spec text = letter.normalized(part)
   claim if publication is :confidential { not result }
   claim if publication is :named { result }
-  claim if publication is :anonymous {
-    result == not any sought in name_and_words(name) {
-      has_name(text, letter.normalized(sought))
-        or has_letters_of(bare_words(text), bare_words(letter.normalized(sought)))
-    }
+  spec has_signature = any sought in name_and_words(name) {
+    has_name(text, letter.normalized(sought))
+      or has_letters_of(bare_words(text), bare_words(letter.normalized(sought)))
   }
+
+  spec has_stem = any word in words_of(name) {
+    not word.is_ascii() and letters_in(word) >= 4 and bare_text(part).contains(bare_text(word))
+  }
+
+  claim if publication is :anonymous { result == not (has_signature or has_stem) }
 
   // Nobody who asked for anonymity is published with their name or a word of it, wherever it is.
   claim every at: Int {
@@ -36,7 +40,7 @@ pub fn is_public(publication: Publication, name: Str, part: Str) -> Bool {
     }
   }
 
-  allows(publication, signatures_of(name), part)
+  allows(publication, traces_of(name), part)
 }
 
 // The same for each of a letter's parts. It reads the name only once, since doing so for a long
@@ -45,18 +49,25 @@ pub fn marks(publication: Publication, name: Str, parts: [Text]) -> List<Bool> {
   claim result.size == parts.size
   claim every at, part in parts { result[at] == is_public(publication, name, part) }
 
-  signatures = signatures_of(name)
-  parts.map(part => allows(publication, signatures, part))
+  traces = traces_of(name)
+  parts.map(part => allows(publication, traces, part))
 }
 
-fn allows(publication: Publication, signatures: [Signature], part: Str) -> Bool {
+fn allows(publication: Publication, traces: Traces, part: Str) -> Bool {
   match publication {
     :named => true
 
     // People sign a form letter even so.
-    :anonymous => not is_signed(letter.normalized(part), signatures)
+    :anonymous => not is_signed(letter.normalized(part), traces)
     :confidential => false
   }
+}
+
+// What's looked for to find a name.
+data Traces { signatures: List<Signature>, stems: List<Text> }
+
+fn traces_of(name: Str) -> Traces {
+  Traces { signatures: signatures_of(name), stems: stems_of(name) }
 }
 
 // A name or a word of it, in the two forms that are looked for.
@@ -69,30 +80,49 @@ fn signatures_of(name: Str) -> List<Signature> {
   })
 }
 
-// The whole name still counts, since it may be all initials, or be signed with no gaps.
-fn name_and_words(name: Str) -> List<Text> { [copy name] + words_of(name) }
+// The words of a name that are found inside a longer one, whatever their accents. A shorter word
+// would be in too many, as "Lê" is in "people".
+fn stems_of(name: Str) -> List<Text> {
+  words_of(name)
+    .filter(word => not word.is_ascii() and letters_in(word) >= 4)
+    .map(word => bare_text(word))
+}
+
+fn bare_text(typed: Str) -> Text { bare_words(letter.normalized(typed)).join(" ") }
+
+// The whole name still counts, since it may be all initials, or be signed with no gaps. It may have
+// been pasted with a footnote number.
+fn name_and_words(name: Str) -> List<Text> {
+  [copy name, unicode.split_where(name, is_raised_digit).join("")] + words_of(name)
+}
+
+fn is_raised_digit(c: Char) -> Bool { c is '⁰' | '¹' | '²' | '³' | '⁴'..='⁹' }
 
 // This leaves out initials. Letters are counted before normalizing, which turns "ß" into two.
 fn words_of(name: Str) -> List<Text> {
   visible = letter.visible_text(name)
   unicode
     .split_where(visible, c => letter.kind_of(c) is :other)
-    .filter(word => word.char_list().count(c => unicode.is_letter(c)) >= 2)
+    .filter(word => letters_in(word) >= 2)
     .map(word => copy word)
 }
 
-// The first way also finds a name that has an ending, as in "Müllers". The second finds one that
-// was typed differently.
-inline fn is_signed(text: Str, signatures: [Signature]) -> Bool {
+fn letters_in(word: Str) -> Int { word.char_list().count(c => unicode.is_letter(c)) }
+
+// The first way also finds a name that has an ending, as in "Zoës". The second finds one that was
+// typed differently. A stem finds a word that has both, as "Müller" does in "Mullers".
+inline fn is_signed(text: Str, traces: Traces) -> Bool {
   words = bare_words(text)
-  signatures.any(each => mentions(text, each.normalized) or spells_out(words, each.letters))
+  bare = words.join(" ")
+  traces.signatures.any(each => mentions(text, each.normalized) or spells_out(words, each.letters))
+    or traces.stems.any(stem => bare.contains(stem))
 }
 
 // A text's words, without accents or punctuation. Where a script has no spaces, a name can begin
 // anywhere, so each of its characters is a word.
 fn bare_words(text: Str) -> List<Text> {
   var apart = ""
-  for c in text_search.fold(unicode.nfkc(text)).chars {
+  for c in text_search.fold(unicode.nfkc(with_symbols_apart(text))).chars {
     match letter.kind_of(c) {
       :spaced => apart.push_char(c)
       :unspaced => apart.add(" {c} ")
@@ -101,6 +131,18 @@ fn bare_words(text: Str) -> List<Text> {
   }
 
   apart.words().map(word => copy word)
+}
+
+// A symbol mustn't become part of the word beside it, as "¹" and "™" would once NFKC spells them
+// out. Nor must any mark that's on it.
+fn with_symbols_apart(text: Str) -> Text {
+  var apart = ""
+  for grapheme in unicode.graphemes(text) {
+    is_symbol = grapheme.chars.any(c => letter.kind_of(c) is :other)
+    if is_symbol { apart.add(" {grapheme} ") } else { apart.add(grapheme) }
+  }
+
+  apart
 }
 
 // Whether some words in a row have just these letters, wherever the gaps fall.

@@ -42,7 +42,15 @@ pub fn with_consultation(scene: fn()) {
   })
 }
 
+pub fn with_two_consultations(scene: fn()) {
+  with_consultation(() => {
+    expect logged_in("admin").post("/consultations", `{"title":"Buses"}`).int_at("id") == 2
+    scene()
+  })
+}
+
 pub const own_response: Str = "/consultations/1/response"
+pub const other_response: Str = "/consultations/2/response"
 
 pub fn submission(name: Str, text: Str, publication: Str = "named") -> Text {
   json.object().put("name", name).put("publication", publication).put("text", text).finish()
@@ -81,6 +89,11 @@ pub fn paragraph_on(word: Str) -> Text { "I ask the minister to think again abou
 pub const wide_line: Str = "I am writing to object to the proposed closure of the maternity unit at Northfield Hospital, which serves over 3,000 families each year."
 
 pub const evenings: Str = "The library must stay open in the evenings, when people can use it."
+
+// A form letter, and two stories that are each longer than it.
+pub const form: Str = "I object to the closure of the maternity unit."
+pub const snow: Str = "Our daughter was born there last winter, when the road to the city was closed by snow."
+pub const last_bus: Str = "We have no car, and the last bus to the city hospital leaves our village at five."
 
 // The ids of the responses in each group of consultation 1, as in "1 2 | 3".
 pub fn grouped() -> Text {

@@ -2,19 +2,11 @@ import tasks
 import server/scenarios { Reply, TestClient, anonymous, checkpoint }
 import ./scene {
   add_staff, add_topic, all_rows, letter_of, tag_path, give_role, count_of, is_stored, logged_in,
-  login_of, own_response, respondent, signed_up, submission, with_consultation,
+  login_of, own_response, respondent, signed_up, submission, with_consultation, other_response,
+  with_two_consultations,
 }
 
 with scenarios
-
-const other_response: Str = "/consultations/2/response"
-
-fn with_two_consultations(scene: fn()) {
-  with_consultation(() => {
-    expect logged_in("admin").post("/consultations", `{"title":"Buses"}`).int_at("id") == 2
-    scene()
-  })
-}
 
 test "a withdrawal erases the sender and their own words, and leaves another's copy" {
   with_consultation(() => {

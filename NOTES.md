@@ -45,6 +45,7 @@
 12. The public is never shown a point that only confidential responses support.
 13. An example is always one of that point's paragraphs, from a current response.
 14. My name is never put to a wording that I didn't send.
+15. For a day, a retry of a submission with its key never undoes my later replacement or withdrawal.
 
 ## Other rules
 - A line is blank if it has nothing visible. Toward a line's 100 letters and digits, a Korean syllable
@@ -95,4 +96,6 @@
 - A paragraph's tags go when nobody sends it any more, and don't return if it's sent again.
 - Withdrawing a last response also deletes the account, unless it's staff's. Withdrawal deletes rows,
   so it doesn't reach the database's backups or the random account ids in the server's log.
+- A used key gets 409 before any 400 or 404, and that doesn't extend its day. An empty key is no key.
+  An expired key is deleted at its account's next submission with a key, or with the account.
 - An admin can't be demoted or delete their account.

@@ -162,6 +162,13 @@ wrapping is read as paragraphs, and short paragraphs with no blank lines between
 
 A response can have 100,000 bytes and 1,000 paragraphs. NOTES.md says how letters are matched.
 
+### Retrying a submission
+Send each submission with a new, random `Idempotency-Key` header, and retry it with the same one. For a
+day after it succeeds, any submission from that account with that key gets 409 `key_used` and changes
+nothing, in any consultation. So a late retry can't undo a replacement or a withdrawal. A submission
+that's refused doesn't use up its key, and one with no key is always taken as new. All that's kept is
+a hash of the key and when it was used, and those go with the account.
+
 ## Warnings
 - **A tagged confidential paragraph can be confirmed by guessing it.** Whoever sends the same words
   can have their own copy shown in the topic, with a count that includes the confidential sender.
@@ -233,6 +240,8 @@ argument has no more supporters than its topic has respondents.
   replies. That doesn't cover timing, or the two things that NOTES.md says a hidden letter gives away.
   Nor does it cover the choice of an example, which can show what somebody unnamed sent, or that a
   paragraph has a word of an anonymous sender's name.
+- That a retry with its key changes nothing for a day. Another model predicts each reply, as earlier
+  submissions are repeated after each generated write.
 - That a withdrawal leaves no other trace. Every table is compared before a sign-up and after its
   withdrawal, except for one that holds the counters by which rules are checked.
 

@@ -89,6 +89,9 @@ pub Points is row_ids.Table {
   fn column() -> row_ids.Column { Points.whole().ids_in("id") }
 }
 
+pub type UsedKeys {}
+UsedKeys is tables.Shared { name = "used_key" }
+
 // ## Reading
 
 pub fn consultations() -> sql.Rows<Consultations> { Consultations.rows().read_only() }
@@ -251,6 +254,10 @@ pub fn sender_transaction<R>(f: marks.Change<Tx, R, error.Error>) -> R {
     first_delay: 10ms,
     max_delay: 200ms,
   )
+}
+
+pub fn used_keys(me: Sender) -> sql.Writable<UsedKeys, sql.Everyone> {
+  UsedKeys.rows().restrict_to("member_id = {me.id}")
 }
 
 pub fn editable_response(turn: Turn, me: Sender) -> sql.Writable<Responses, sql.Everyone> {

@@ -197,5 +197,17 @@ pub Migrations is db.Schema {
     // An older build would publish a name that has other accents, and something joined to it.
     db.step("reread_for_endings_and_footnotes", "update consultation set is_stale = true")
       .block_rollback(),
+
+    // See retries.stet. An older build would let a retry undo a request for anonymity.
+    db.step(
+      "create_used_key",
+      """
+        create table used_key (
+          member_id text not null references st_member on delete cascade,
+          digest bytea not null,
+          used_at timestamptz not null default now(),
+          primary key (member_id, digest))
+        """,
+    ).block_rollback(),
   ]
 }

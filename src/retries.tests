@@ -1,6 +1,6 @@
-// Submissions that arrive again, with their Idempotency-Key.
 import tasks
 import server/scenarios { TestClient, anonymous, kill, move_clock, start }
+import server/test_db
 import ./scene {
   add_topic, form, last_bus, logged_in, other_response, own_response, signed_up, snow, submission,
   tag_path, with_consultation, with_two_consultations,
@@ -46,6 +46,44 @@ test "a late retry doesn't bring back a withdrawn response, and keys go with the
     expect ann.put(own_response, submission("Ann", snow)).status() == 201
     expect ann.delete("/account").status() == 204
     expect not scene.is_stored(id)
+  })
+}
+
+test "a key lasts a day from its success, however long it is and however often it's refused" {
+  with_consultation(() => {
+    (ann, body) = (signed_up("ann"), submission("Ann", form))
+    key: Text = each("k1", List.filled_by(4_000, n => "{n}").join("-"))
+    expect send(ann, key, body) == 201
+    move_clock(24h - 1m)
+    expect send(ann, key, body) == 409
+    move_clock(2m)
+    expect send(ann, key, body) == 200 and send(ann, key, body) == 409
+  })
+}
+
+test "an empty key is no key" {
+  with_consultation(() => {
+    (ann, body) = (signed_up("ann"), submission("Ann", form))
+    expect send(ann, "", body) == 201 and send(ann, "", body) == 200
+  })
+}
+
+test "all that a key leaves after a withdrawal is its account, its own hash and the time" {
+  with_two_consultations(() => {
+    id = anonymous().post("/accounts", scene.login_of("ann")).text_at("id")
+    ann = logged_in("ann")
+    expect ann.put(other_response, submission("Ann", form)).status() == 201
+    before = scene.kept_rows()
+    expect send(ann, "k1", submission("Ann", snow)) == 201
+    expect ann.delete(own_response).status() == 204
+
+    expect scene.kept_rows().count(row => not before.has(row)) == 1
+    expect test_db.rows(
+      "select (to_jsonb(used_key) - 'used_at' - 'digest')::text from used_key"
+    )[0][0] == "\{\"member_id\": \"{id}\"}"
+    expect scene.count_of(
+      "select count(*) from used_key where digest = sha256(convert_to(member_id || ' k1', 'UTF8'))"
+    ) == 1
   })
 }
 

@@ -78,6 +78,11 @@ pub fn all_rows() -> List<Text> {
     .map(cells => cells[0] else panic("a row is never null"))
 }
 
+// st_rule_turns only has counters, by which writes take turns to check a rule.
+pub fn kept_rows() -> List<Text> {
+  all_rows().filter(row => not row.starts_with("st_rule_turns "))
+}
+
 pub fn is_stored(text: Str) -> Bool { all_rows().any(row => row.contains(text)) }
 
 // A letter with a long paragraph for each word, so that each counts toward grouping.

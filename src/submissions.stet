@@ -8,11 +8,12 @@ import server/db { Tx }
 import server/http { SignedIn }
 import server/row
 import server/verbs { Verbs }
-import ./access { Membership, Parts, Turn }
+import ./access { Membership, Parts, Sender, Turn }
 import ./grouping
 import ./groups
 import ./letter
 import ./publication { Publication }
+import ./retries
 
 const max_letter_bytes = 100_000
 const max_paragraphs = 1_000
@@ -20,15 +21,9 @@ const max_paragraphs = 1_000
 pub fn add_routes(edit router: http.Router<Text>) {
   router.query("GET /consultations/:consultation/response", show)
 
-  // JSON may spell a byte with six. A repeat is harmless, so no idempotency key is kept, since its
-  // hash of the letter could outlast a withdrawal.
+  // JSON may spell a byte with six.
   router.with(http.Options { max_body: 7 * max_letter_bytes }, group => {
-    group.write(
-      "PUT /consultations/:consultation/response",
-      (me: SignedIn<Text>, consultation: Int, sent: Submission) => {
-        access.sender_transaction(tx => submit(me, edit tx, consultation, sent))
-      },
-    )
+    group.write("PUT /consultations/:consultation/response", receive)
   })
 }
 
@@ -62,6 +57,20 @@ type Letter = Text
 
 // `publication` has no default, so that nobody is named without choosing it.
 data Submission is Json { name: Name, publication: Publication, text: Letter }
+
+// A used key is refused whatever the body has, so that's read afterward.
+fn receive(
+  me: SignedIn<Text>,
+  consultation: Int,
+  header: retries.KeyHeader,
+  body: http.Later<Submission>,
+) -> http.Response {
+  access.sender_transaction(tx => {
+    sender = access.lock_sender(edit tx, me)
+    if header.idempotency_key is some(key) { retries.use_key(edit tx, sender, key) }
+    submit(edit tx, sender, consultation, body.read())
+  })
+}
 
 // A part of a letter that hasn't been saved yet.
 data Draft { text: Text, fingerprint: [u8; 32], weight: Size, words: List<Text>, is_public: Bool }
@@ -103,7 +112,7 @@ data NewPart is Row {
   is_public: Bool,
 }
 
-fn submit(me: SignedIn<Text>, edit tx: Tx, consultation: Int, sent: Submission) -> http.Response {
+fn submit(edit tx: Tx, sender: Sender, consultation: Int, sent: Submission) -> http.Response {
   // What's saved is the letter's parts, in order, each marked by this submission's name and choice.
   claim before Tx.insert_all<Parts, sql.Everyone, NewPart>(_, _, items, _) {
     items.size == letter.cut(sent.text).size and every at, saved in items {
@@ -115,7 +124,6 @@ fn submit(me: SignedIn<Text>, edit tx: Tx, consultation: Int, sent: Submission) 
 
   claim if succeeds { Tx.insert_all<Parts, sql.Everyone, NewPart> returned _ }
 
-  sender = access.lock_sender(edit tx, me)
   drafts = drafts_of(sent)
   digest = sha256.sha256(sent.text)
 
@@ -129,7 +137,7 @@ fn submit(me: SignedIn<Text>, edit tx: Tx, consultation: Int, sent: Submission) 
   id = row.required(tx.execute_one<Int>("""
     insert into {response}
       (consultation_id, member_id, name, publication, digest, group_id, is_pinned)
-    values ({consultation}, {me.id}, {sent.name}, {sent.publication}, {digest}, {place.group},
+    values ({consultation}, {sender.id}, {sent.name}, {sent.publication}, {digest}, {place.group},
       {place.is_pinned})
     on conflict (member_id, consultation_id) do update set name = excluded.name,
       publication = excluded.publication, digest = excluded.digest, submitted_at = now(),

@@ -1,7 +1,7 @@
 import tasks
 import server/scenarios { Reply, TestClient, anonymous, checkpoint }
 import ./scene {
-  add_staff, add_topic, all_rows, letter_of, tag_path, give_role, count_of, is_stored, logged_in,
+  add_staff, add_topic, kept_rows, letter_of, tag_path, give_role, count_of, is_stored, logged_in,
   login_of, own_response, respondent, signed_up, submission, with_consultation, other_response,
   with_two_consultations,
 }
@@ -27,11 +27,6 @@ test "a withdrawal erases the sender and their own words, and leaves another's c
   })
 }
 
-// st_rule_turns only has counters, by which writes take turns to check a rule.
-fn kept_rows() -> List<Text> {
-  all_rows().filter(row => not row.starts_with("st_rule_turns "))
-}
-
 // This also finds what a search for the sender's words can't, such as a hash or an id.
 test "a withdrawal leaves every table as it was before its sender signed up" {
   with_two_consultations(() => {
@@ -42,7 +37,7 @@ test "a withdrawal leaves every table as it was before its sender signed up" {
 
     zelda = respondent("zelda", letter_of("first draft"), publication)
     letter = submission("Zelda Quill", letter_of("a own b").upper_ascii(), publication)
-    expect zelda.put(own_response, letter).status() == 200
+    expect zelda.with_header("idempotency-key", "k").put(own_response, letter).status() == 200
     expect zelda.put(other_response, letter).status() == 201
     _ = logged_in("zelda")
     expect anonymous().post("/login", login_of("zelda").replace("long", "wrong")).status() == 401

@@ -1,7 +1,8 @@
 import tasks
 import server/scenarios
 import ./scene {
-  grouped, letter_of, logged_in, own_response, respondent, signed_up, submission, with_consultation,
+  form, grouped, last_bus, snow, letter_of, logged_in, own_response, respondent, signed_up,
+  submission, with_consultation,
 }
 
 with scenarios
@@ -43,6 +44,41 @@ test "the plain form letter brings together copies that were mostly personal" {
     expect grouped() == "1 | 2"
     _ = respondent("cy", letter_of("a"))
     expect grouped() == "1 2 3"
+  })
+}
+
+test "a campaign stays whole when couples add their stories" {
+  with_consultation(() => {
+    (admin, is_signed) = (logged_in("admin"), each(false, true))
+    (first, second) = ("{form}\n\n{snow}\n\nThank you.", "{form}\n\n{last_bus}")
+    letters: List<Text> = [form, first, first, second, second, form, form, form]
+    for i, text in letters {
+      _ = respondent("person{i}", if is_signed { "{text}\n\nYours, {i + 1}" } else { copy text })
+      if i == 3 and not is_signed {
+        fourth = admin.get("/consultations/1/responses/4")
+        expect fourth.int_at("additions.size") == 1
+          and fourth.text_at("additions.0.text") == last_bus
+      }
+    }
+
+    expect admin.get("/consultations/1/groups").json_at("items") == `[{"id":1,"responses":8}]`
+  })
+}
+
+test "a copy joins its letter's group, after whoever united that group withdraws" {
+  with_consultation(() => {
+    _ = respondent("ann", snow)
+    _ = respondent("bo", last_bus)
+    cy = respondent("cy", "{snow}\n\n{last_bus}")
+    expect grouped() == "1 2 3"
+    expect cy.delete(own_response).status() == 204
+    for name in ["di", "ed"] { _ = respondent(name, snow) }
+    expect grouped() == "1 2 4 5"
+
+    admin = logged_in("admin")
+    shared = admin.get("/consultations/1/groups/1/text")
+    expect shared.int_at("items.size") == 1 and shared.text_at("items.0.text") == snow
+    expect admin.get("/consultations/1/responses/1").json_at("additions") == "[]"
   })
 }
 

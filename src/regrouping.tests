@@ -1,8 +1,8 @@
 import tasks
 import server/scenarios { Reply, TestClient }
 import ./scene {
-  add_staff, evenings, grouped, letter_of, own_response, respondent, signed_up, submission,
-  with_consultation,
+  add_staff, evenings, form, grouped, last_bus, snow, letter_of, own_response, respondent,
+  signed_up, submission, with_consultation,
 }
 
 with scenarios
@@ -39,6 +39,27 @@ test "later letters follow a division by paragraph, and don't undo it" {
     expect ask(sue, "1/divide", `{"move":{"paragraph":5}}`).int_at("responses") == 2
     for i, words in ["a b c own", "a b"] { _ = respondent("late{i}", letter_of(words)) }
     expect grouped() == "1 5 | 2 3 4"
+  })
+}
+
+test "a form letter follows its earlier copies, before and after a supervisor regroups" {
+  with_consultation(() => {
+    sue = add_staff("sue", "supervisor")
+    (first, second) = ("{form}\n\n{snow}", "{form}\n\n{last_bus}")
+    for i, text in [first, first, second, second] { _ = respondent("early{i}", text) }
+    expect grouped() == "1 2 | 3 4"
+    _ = respondent("fifth", form)
+    expect grouped() == "1 2 5 | 3 4"
+    for name in ["sixth", "seventh"] { _ = respondent(name, "{first}\n\nThank you.") }
+    _ = respondent("eighth", form)
+    expect grouped() == "1 2 5 6 7 8 | 3 4"
+
+    expect ask(sue, "1/join", `{"groups":[2]}`).status() == 200
+    story = sue.get("/consultations/1/responses/3").int_at("shared.1")
+    expect ask(sue, "1/divide", "\{\"move\":\{\"paragraph\":{story}}}").status() == 201
+    _ = respondent("flo", "{second}\n\nYours, Flo")
+    _ = respondent("gus", "{form}\n\nYours, Gus")
+    expect grouped() == "1 2 5 6 7 8 10 | 3 4 9"
   })
 }
 

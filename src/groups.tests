@@ -1,5 +1,5 @@
 import tasks
-import server/scenarios
+import server/scenarios { TestClient }
 import ./scene {
   form, grouped, last_bus, snow, letter_of, logged_in, own_response, respondent, signed_up,
   submission, with_consultation,
@@ -102,5 +102,62 @@ test "the first copies of a letter form one group, even if they arrive at once" 
     }))
 
     expect statuses == [201, 201, 201] and grouped() == "1 2 3"
+  })
+}
+
+// Each row's paragraphs differ from every other's.
+table Version | paragraphs: List<Text> {
+  plain       | [form]
+  thanks      | [form, "Thank you."]
+  first       | [form, snow]
+  second      | [form, last_bus]
+  both        | [form, snow, last_bus]
+  snow        | [snow]
+  bus         | [last_bus]
+  stories     | [snow, last_bus]
+  short       | ["Thank you."]
+}
+
+type Person = Int where 0 <= it < 5
+type Step = send(Person, Version) | withdraw(Person)
+type Steps = List<Step> where it.size <= 6
+
+fn expect_copies_together(admin: TestClient, sent: [(Version, Int)]) {
+  groups = sent.map(((_, id)) => admin.get("/consultations/1/responses/{id}").int_at("group"))
+  for i, (one, _) in sent {
+    for j, (other, _) in sent { expect one != other or groups[i] == groups[j] }
+  }
+}
+
+// This knows nothing of how a group is chosen.
+test "letters with the same paragraphs are in one group" (opening: [Version; 5], later: Steps) {
+  set_time_limit(5m)
+  with_consultation(() => {
+    admin = logged_in("admin")
+    var clients = Map<Person, TestClient>(), sent = Map<Person, (Version, Int)>()
+    for step in List.filled_by(5, person => Step.send(person, opening[person])) + later {
+      match step {
+        :send(person, version) => {
+          if not clients.has(person) { clients[person] = signed_up("person{person}") }
+          body = submission("Someone", version.paragraphs.join("\n\n"))
+          sent[person] = (version, clients[person].put(own_response, body).int_at("id"))
+        }
+        :withdraw(person) => if clients.swap_remove(person) is some(client) {
+          expect client.delete(own_response).status() == 204
+          _ = sent.swap_remove(person)
+        }
+      }
+
+      expect_copies_together(admin, sent.values())
+    }
+
+    // Then each letter is copied, in another order.
+    var all = sent.values()
+    for person, (version, _) in sent {
+      copier = respondent("copier{person}", version.paragraphs.reversed().join("\n\n"))
+      all.push((version, copier.get(own_response).int_at("id")))
+    }
+
+    expect_copies_together(admin, all)
   })
 }

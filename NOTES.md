@@ -46,6 +46,8 @@
 13. An example is always one of that point's paragraphs, from a current response.
 14. My name is never put to a wording that I didn't send.
 15. For a day, a retry of a submission with its key never undoes my later replacement or withdrawal.
+16. In a new consultation, letters with just the same paragraphs are in one group until a supervisor
+    regroups.
 
 ## Other rules
 - A line is blank if it has nothing visible. Toward a line's 100 letters and digits, a Korean syllable
@@ -73,13 +75,13 @@
 - Two texts are alike if the long paragraphs that they share make up half of the shorter one's long
   paragraphs, by size, or if they have just the same paragraphs. A long one has 40 bytes or more, not
   counting spaces beside punctuation.
-- A letter is compared with each group's shared text, or with its only response. Of the groups that
-  are alike, it joins the one that it shares most long text with, then most paragraphs, then the one
-  with the fewest paragraphs, then the oldest. Lone responses that are like it join too, unless a
-  supervisor placed them.
-- If no group is alike, a letter is compared with each current response that a supervisor placed,
-  other than one that it replaces. It chooses among those that are alike as it does among groups, and
-  joins that response's group, without counting as placed itself. If none is alike, it starts its own.
+- A letter joins the group of a current response that has just the same paragraphs, and the oldest
+  group if there are several.
+- Otherwise it's compared with each group's shared text and with each current response. Of those that
+  are alike, it follows the one that it shares most long text with, then most paragraphs, then the one
+  with the fewest paragraphs, then the one in the oldest group. If none is alike, it starts a group.
+- Neither step counts the response that's being replaced. After either, lone responses that are like
+  the letter join too, unless a supervisor placed them. The letter doesn't count as placed itself.
 - A join or a division places every response of the groups involved, including those that don't move.
 - A group's shared text is the paragraphs that two or more of its responses have. A response's other
   paragraphs are its additions.

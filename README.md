@@ -200,10 +200,12 @@ A letter is stored in **parts**, each of which is its sender's own copy of one p
 - **Withdrawing.** A withdrawal that succeeds has called the code for erasing that response, and has
   removed a respondent's account exactly if it then found no other response. Deleting an account calls
   that code for each response that was found. That the code erases anything is only tested.
-- **Choosing a group.** Of the groups that a letter is compared with, the one that's chosen is like it,
-  and none that's like it shares more long text. None is chosen only if none is like it. The chosen
-  group shares a long paragraph with the letter, or has just the same paragraphs. Any other group
-  that's chosen to come along was found to be a lone response that no supervisor placed.
+- **Choosing a group.** If a letter is compared with responses that have just its paragraphs, the
+  oldest of their groups is chosen. Otherwise, of the shared texts and responses that it's compared
+  with, the one that's chosen is like it, and none that's like it shares more long text. None is chosen
+  only if none is like it. The chosen one shares a long paragraph with the letter, or has just the same
+  paragraphs. Any other group that's chosen to come along was found to be a lone response that no
+  supervisor placed.
 
 The proofs stop at the SQL. They can't see which rows a statement reads or changes. So nothing is
 proved about what's kept, counted or shown, including a point's example.
@@ -226,6 +228,8 @@ argument has no more supporters than its topic has respondents.
 - Which parts are the same paragraph, and bringing stored letters up to date after an upgrade.
 - The rest of grouping: finding and measuring the groups, what counts as long or alike, putting a
   letter in the chosen group, following a supervisor's placing, and when a replacement keeps its group.
+- That letters with just the same paragraphs are in one group until a supervisor regroups, after any
+  generated submissions and withdrawals. Groups that an older build stored stay as they are.
 - That each count is exact, that a withdrawal leaves other people's responses and tags alone, whose
   wording is shown, tags, regrouping and roles. A plain model predicts the paragraphs, responses,
   groups and topic views after each generated write, in two consultations. After each submission, it

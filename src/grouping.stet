@@ -25,22 +25,28 @@ fn Comparison.is_alike(self) -> Bool {
   @is_same() or (@common.weight > 0 and 2 * @common.weight >= min(@letter.weight, @other.weight))
 }
 
-// A group, compared by its shared text, by its only response, or by a response that a supervisor
-// put there. It's loose if it has one response, which no supervisor put there.
-pub data Candidate { group: Int, comparison: Comparison, is_loose: Bool }
+// A group, compared by its shared text or by one of its responses. It's loose if it has one
+// response, which no supervisor put there.
+pub data Candidate { group: Int, comparison: Comparison, is_response: Bool, is_loose: Bool }
+
+// Whether it's a response that has just the letter's paragraphs.
+fn Candidate.is_twin(self) -> Bool { @is_response and @comparison.is_same() }
 
 // The letter joins `group`, or starts its own. The `absorbed` groups are joined to that one.
 pub data Placement { group: Int?, absorbed: List<Int> }
 
-// Of the groups that are alike, the letter joins the one that it shares most with. Ties go to the
-// one with the least other text, and then to the first.
+// The letter joins the oldest group that has a twin of it. Failing that, of the texts that are
+// alike, it follows the one that it shares most with. Ties go to the one with the fewest
+// paragraphs, and then to the oldest group.
 pub fn place(candidates: [Candidate]) -> Placement {
   claim (result.group is none) == not candidates.any(each => each.comparison.is_alike())
   claim if result.group is some(group) {
     any chosen in candidates {
       chosen.group == group and chosen.comparison.is_alike() and every other in candidates {
-        if other.comparison.is_alike() {
-          other.comparison.common.weight <= chosen.comparison.common.weight
+        if other.is_twin() {
+          chosen.is_twin() and group <= other.group
+        } else if other.comparison.is_alike() {
+          chosen.is_twin() or other.comparison.common.weight <= chosen.comparison.common.weight
         }
       }
     }
@@ -61,10 +67,13 @@ pub fn place(candidates: [Candidate]) -> Placement {
   }
 
   alike = candidates.filter(each => each.comparison.is_alike())
-  best = alike.min_by(each => {
-    Comparison { other, common, .. } = each.comparison
-    (-common.weight, -common.paragraphs, other.paragraphs)
-  }) else return Placement { group: none, absorbed: [] }
+  twins = alike.filter(each => each.is_twin())
+  best = twins.min_by(each => each.group)
+    else alike.min_by(each => {
+      Comparison { other, common, .. } = each.comparison
+      (-common.weight, -common.paragraphs, other.paragraphs, each.group)
+    })
+    else return Placement { group: none, absorbed: [] }
 
   absorbed = alike.filter(each => each.is_loose and each.group != best.group)
   Placement { group: best.group, absorbed: absorbed.map(each => each.group) }

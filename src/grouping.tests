@@ -23,18 +23,32 @@ test "short paragraphs only match as a whole letter" {
   expect not compare([], []).is_alike()
 }
 
+fn shared_text(group: Int, comparison: Comparison) -> Candidate {
+  Candidate { group, comparison, is_response: false, is_loose: false }
+}
+
+fn response(group: Int, comparison: Comparison, is_loose: Bool = false) -> Candidate {
+  Candidate { group, comparison, is_response: true, is_loose }
+}
+
 test "a letter joins the closest group, and brings loose ones that are alike" {
   letter: List<(Int, Size)> = [(1, 100), (2, 100)]
   candidates = [
-    Candidate { group: 1, comparison: compare(letter, [(1, 100)]), is_loose: false },
-    Candidate { group: 2, comparison: compare(letter, letter + [(3, 500)]), is_loose: true },
-    Candidate { group: 3, comparison: compare(letter, letter), is_loose: true },
-    Candidate { group: 4, comparison: compare(letter, letter), is_loose: false },
-    Candidate { group: 5, comparison: compare(letter, [(4, 100)]), is_loose: true },
+    shared_text(1, compare(letter, [(1, 100)])),
+    response(2, compare(letter, letter + [(3, 500)]), is_loose: true),
+    response(3, compare(letter, letter), is_loose: true),
+    shared_text(4, compare(letter, letter)),
+    response(5, compare(letter, [(4, 100)]), is_loose: true),
   ]
 
   expect place(candidates) == Placement { group: 3, absorbed: [2] }
   expect place(candidates[4..]) == Placement { group: none, absorbed: [] }
+}
+
+test "the same response comes before the same shared text, and then the oldest group does" {
+  same = compare([(1, 100)], [(1, 100)])
+  expect place([shared_text(1, same), response(3, same), response(2, same)]).group == 2
+  expect place([shared_text(3, same), shared_text(1, same)]).group == 1
 }
 
 test "a replacement stays if it's the same, or is alike and was placed by a supervisor" {

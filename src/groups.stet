@@ -7,13 +7,19 @@ import server/row
 import ./access { Membership, Turn }
 import ./grouping { Candidate, Comparison, Extent }
 
-// A paragraph, and how many of a group's responses have it.
-pub data Tally is Row { group_id: Int, paragraph_id: Int, senders: Int, mean_position: F64 }
+// A paragraph, and which of a group's responses have it.
+pub data Tally is Row {
+  group_id: Int,
+  paragraph_id: Int,
+  responses: List<Int>,
+  senders: Int,
+  mean_position: F64,
+}
 
 pub fn tallies(consultation: Int, groups: [Int]) -> sql.Rows<Tally> {
   """
-    select group_id, paragraph_id, count(distinct response_id) as senders,
-      avg(position)::float8 as mean_position
+    select group_id, paragraph_id, array_agg(distinct response_id) as responses,
+      count(distinct response_id) as senders, avg(position)::float8 as mean_position
     from {access.sendings(consultation)} where group_id = any({groups})
     group by group_id, paragraph_id
     """
@@ -51,7 +57,7 @@ pub fn find_place(
   }
 
   placement = grouping.place(candidates(edit tx, turn, letter, earlier?.response_id))
-  group = placement.group else follow_supervisor(edit tx, turn, letter) else add(edit tx, turn)
+  group = placement.group else add(edit tx, turn)
   tx.execute(access.merge_groups(turn, placement.absorbed, group))
   Place { group, is_pinned: false, left: left + placement.absorbed }
 }
@@ -89,8 +95,8 @@ fn compare(letter: [Weighed], other: [Weighed]) -> Comparison {
   Comparison { letter: extent_of(letter), other: extent_of(other), common: extent_of(common) }
 }
 
-// A group that's like the letter has one of these. If the letter has only short paragraphs, such a
-// group has them all, and the newest is likely to be the rarest.
+// A text that's like the letter has one of these. If the letter has only short paragraphs, such a
+// text has them all, and the newest is likely to be the rarest.
 fn clues(letter: [Weighed]) -> List<Int> {
   telling = letter.filter(paragraph => paragraph.weight > 0)
   (if telling.is_empty() { letter.last_items(1) } else { telling[..] }).map(
@@ -100,70 +106,47 @@ fn clues(letter: [Weighed]) -> List<Int> {
 
 data Overlap is Row {
   group_id: Int,
-  is_loose: Bool,
+  is_response: Bool,
   paragraphs: Size,
   weight: Size,
   common_paragraphs: Size,
   common_weight: Size,
 }
 
-// Returns the groups that may be like the letter, oldest first.
+// Compares the letter with the shared text and the responses of each group that may be like it.
+// Responses that measure the same are one candidate.
 fn candidates(edit tx: Tx, turn: Turn, letter: [Weighed], own_response: Int?) -> List<Candidate> {
   near = tx.all<Int>("""
     select distinct group_id from {access.sendings(turn.consultation)}
     where paragraph_id = any({clues(letter)})
     """)
+  loose = Set.of(tx.all<Int>("""
+    select group_id from {access.memberships(turn.consultation)}
+    where group_id = any({near}) and response_id is distinct from {own_response}
+    group by group_id having count(*) = 1 and not bool_or(is_pinned)
+    """))
+
   ids = letter.map(paragraph => paragraph.id)
+
+  // A null in place of a response stands for its group's shared text.
   overlaps = tx.all<Overlap>("""
-    select tally.group_id, size = 1 and not is_pinned as is_loose,
+    select distinct group_id, response_id is not null as is_response,
       count(*) as paragraphs, sum(weight) as weight,
       count(*) filter (where paragraph.id = any({ids})) as common_paragraphs,
       coalesce(sum(weight) filter (where paragraph.id = any({ids})), 0) as common_weight
     from {tallies(turn.consultation, near)} tally
     join {access.editable_paragraphs(turn)} on paragraph.id = tally.paragraph_id
-    join (
-      select group_id, count(*) as size, bool_or(is_pinned) as is_pinned
-      from {access.memberships(turn.consultation)}
-      where group_id = any({near}) and response_id is distinct from {own_response}
-      group by group_id) members on members.group_id = tally.group_id
-    where senders > 1 or size = 1
-    group by tally.group_id, size, is_pinned order by tally.group_id
+    cross join unnest(
+      case when cardinality(responses) > 1 then array_append(responses, null) else responses end
+    ) response_id
+    group by group_id, response_id
     """)
 
-  as_candidates(letter, overlaps)
-}
-
-// Returns the group of the closest response that a supervisor placed, if any is like the letter. A
-// group's shared text may have nothing of such a response.
-fn follow_supervisor(edit tx: Tx, turn: Turn, letter: [Weighed]) -> Int? {
-  sendings = access.sendings(turn.consultation)
-  near = tx.all<Int>("""
-    select response_id from {access.memberships(turn.consultation)} where is_pinned
-      and response_id in (
-        select response_id from {sendings} where paragraph_id = any({clues(letter)}))
-    """)
-  if near.is_empty() { return none }
-
-  ids = letter.map(paragraph => paragraph.id)
-  overlaps = tx.all<Overlap>("""
-    select distinct group_id, false as is_loose, count(*) as paragraphs, sum(weight) as weight,
-      count(*) filter (where paragraph.id = any({ids})) as common_paragraphs,
-      coalesce(sum(weight) filter (where paragraph.id = any({ids})), 0) as common_weight
-    from (
-      select distinct response_id, group_id, paragraph_id from {sendings}
-      where response_id = any({near})) sent
-    join {access.editable_paragraphs(turn)} on paragraph.id = sent.paragraph_id
-    group by response_id, group_id order by group_id
-    """)
-
-  grouping.place(as_candidates(letter, overlaps)).group
-}
-
-fn as_candidates(letter: [Weighed], overlaps: [Overlap]) -> List<Candidate> {
   extent = extent_of(letter)
   overlaps.map(overlap => Candidate {
     group: overlap.group_id,
-    is_loose: overlap.is_loose,
+    is_response: overlap.is_response,
+    is_loose: loose.has(overlap.group_id),
     comparison: Comparison {
       letter: extent,
       other: Extent { paragraphs: overlap.paragraphs, weight: overlap.weight },

@@ -82,6 +82,18 @@ test "a copy joins its letter's group, after whoever united that group withdraws
   })
 }
 
+test "a letter that joins its own copy still brings a lone response along" {
+  with_consultation(() => {
+    for name in ["ann", "bo"] { _ = respondent(name, letter_of("a x y")) }
+    (_, di) = (respondent("cy", letter_of("a v w")), respondent("di", letter_of("a v w")))
+    _ = respondent("ed", letter_of("a"))
+    expect di.delete(own_response).status() == 204
+    expect grouped() == "1 2 5 | 3"
+    _ = respondent("flo", letter_of("a"))
+    expect grouped() == "1 2 3 5 6"
+  })
+}
+
 test "a replacement is grouped by its new text, and an empty group goes" {
   with_consultation(() => {
     (ann, bo) = (respondent("ann", letter_of("a")), respondent("bo", letter_of("b")))

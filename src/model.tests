@@ -150,10 +150,6 @@ fn Model.shared_text(self, group: Int) -> List<Text> {
   @paragraphs().filter(paragraph => @senders(paragraph).count(e => e.group == group) > 1)
 }
 
-fn Model.text_of(self, group: Int) -> List<Text> {
-  if @members(group) is [only] { distinct(only.paragraphs) } else { @shared_text(group) }
-}
-
 fn Model.new_group(edit self) -> Int {
   @groups_made += 1
   @groups_made
@@ -170,20 +166,19 @@ fn Model.submit(edit self, person: Person, paragraphs: List<Text>, sent: Sent) {
     }
   }
 
-  alike = @entries.map(e => e.group).filter(group => are_alike(paragraphs, @text_of(group)))
-  best = alike.min_by(group => {
-    shared = common(paragraphs, @text_of(group))
-    (-weight(shared), -shared.size, @text_of(group).size, group)
+  same = @entries.filter(e => are_same(paragraphs, e.paragraphs)).map(e => e.group)
+  texts = @entries.map(e => (e.group, @shared_text(e.group)))
+    + @entries.map(e => (e.group, distinct(e.paragraphs)))
+  alike = texts.filter(((_, text)) => are_alike(paragraphs, text))
+  closest = alike.min_by(((group, text)) => {
+    shared = common(paragraphs, text)
+    (-weight(shared), -shared.size, text.size, group)
   })
 
-  loose = alike.filter(group => @members(group) is [only] and not only.is_pinned)
-  placed = @entries.filter(e => e.is_pinned and are_alike(paragraphs, e.paragraphs))
-  closest = placed.min_by(e => {
-    shared = common(paragraphs, e.paragraphs)
-    (-weight(shared), -shared.size, distinct(e.paragraphs).size, e.group)
-  })
-
-  group = best else closest?.group else @new_group()
+  loose = alike
+    .map(((group, _)) => group)
+    .filter(group => @members(group) is [only] and not only.is_pinned)
+  group = same.min() else closest.map(((group, _)) => group) else @new_group()
   for edit entry in @entries {
     if loose.has(entry.group) { entry.group = group }
   }

@@ -138,7 +138,7 @@ fn bare_words(text: Str) -> List<Text> {
 fn with_symbols_apart(text: Str) -> Text {
   var apart = ""
   for grapheme in unicode.graphemes(text) {
-    is_symbol = grapheme.chars.any(c => letter.kind_of(c) is :other)
+    is_symbol = not grapheme.is_ascii() and grapheme.chars.any(c => letter.kind_of(c) is :other)
     if is_symbol { apart.add(" {grapheme} ") } else { apart.add(grapheme) }
   }
 

@@ -159,22 +159,35 @@ test "a tie goes to the oldest group, and not to the oldest response" {
   })
 }
 
-test "a group that's alike comes before a placed response that's closer" {
+test "a placed response that's closer comes before a group that's alike" {
   with_consultation(() => {
     sue = add_staff("sue", "supervisor")
     for name in ["ann", "bo"] { _ = respondent(name, letter_of("a")) }
-    _ = place_with_stranger(sue, "cy", letter_of("a b"))
-    _ = respondent("di", letter_of("a b"))
-    expect group_of(sue, 6) == group_of(sue, 1)
+    placed = place_with_stranger(sue, "cy", letter_of("a b"))
+    _ = respondent("di", letter_of(each("a b", "a b own")))
+    expect group_of(sue, 6) == placed
   })
 }
 
 test "a letter that follows a placed response isn't placed itself" {
   with_consultation(() => {
     _ = place_with_stranger(add_staff("sue", "supervisor"), "ann", letter_of("a"))
-    _ = respondent("bo", letter_of("a b"))
-    _ = respondent("cy", letter_of("b"))
-    expect grouped() == "1 2 4 | 3 | 5"
+    bo = respondent("bo", letter_of("a b"))
+    expect grouped() == "1 2 4 | 3"
+
+    // A placed letter would keep its group through this edit.
+    expect bo.put(own_response, submission("Bo", letter_of("b"))).status() == 200
+    expect grouped() == "1 2 | 3 | 4"
+  })
+}
+
+test "a response with the same paragraphs comes before an older group that has them as shared text" {
+  with_consultation(() => {
+    sue = add_staff("sue", "supervisor")
+    for i, words in ["a x", "a y", "a"] { _ = respondent("early{i}", letter_of(words)) }
+    expect ask(sue, "1/divide", `{"move":{"responses":[3]}}`).status() == 201
+    for i, words in ["a", "a z"] { _ = respondent("late{i}", letter_of(words)) }
+    expect grouped() == "1 2 5 | 3 4"
   })
 }
 

@@ -64,8 +64,9 @@
 - Rules 3 and 8 outrank the preferences for a point's example. It's chosen among the copies that the
   reader may see, and is left out if there are none. An unnamed sender isn't passed over for a later
   named one: their example has no `name`, even for staff.
-- A summary is shown as it was typed. Spaces, invisible characters and control characters aren't
-  "something visible". Repeats count toward a request's 1,000 paragraphs.
+- A sender's name, a topic's name, a consultation's title and a summary each need something visible,
+  which spaces, invisible characters and control characters aren't. Stored ones are read as they are.
+- A summary is shown as it was typed. Repeats count toward a request's 1,000 paragraphs.
 - A summary is compared with paragraphs and other summaries only when it's written. So a new point
   can't take the summary of one that it would empty, and once somebody has sent a summary's words,
   rewording the point to those same words is refused.

@@ -9,6 +9,7 @@ import server/row
 import server/row_ids { Id }
 import server/verbs { Verbs }
 import ./access { Consultations, Supervisor }
+import ./letter
 
 pub fn add_routes(edit router: http.Router<Text>) {
   router.read("GET /consultations", list)
@@ -26,7 +27,10 @@ pub fn check_exists(edit tx: Tx, id: Int) {
   _ = error.found(tx.find<Consultation>(access.consultations(), id))
 }
 
-type Title = Text where not it.is_blank() and it.char_count() <= 500, "must be 1 to 500 characters"
+type Title = Text
+  where it.char_count() <= 500 and letter.is_visible(it),
+    "must be 1 to 500 characters, with something visible"
+
 data NewConsultation is Json { title: Title }
 
 fn add(supervisor: Supervisor, edit tx: Tx, new: NewConsultation) -> Created<Consultation> {

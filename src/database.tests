@@ -116,7 +116,7 @@ table Piece.text(self) -> Str {
 }
 
 // If the database found a name that the server hadn't, it would refuse an honest letter.
-test "an anonymous letter is accepted, however odd the name" {
+test "an anonymous letter is accepted, however odd its visible name" {
   set_time_limit(2m)
   with_consultation(() => {
     ann = respondent("ann", "First.")
@@ -124,7 +124,9 @@ test "an anonymous letter is accepted, however odd the name" {
     names = pairs + pairs.map(pair => "{pair}Ann")
     letter = names.join("\n\n")
     for name in names.filter(name => not name.trim().is_empty()) {
-      expect ann.put(own_response, submission(name, letter, "anonymous")).status() == 200
+      is_invisible = name.replace(Piece.invisible.text(), "").is_blank()
+      expect ann.put(own_response, submission(name, letter, "anonymous")).status()
+        == if is_invisible { 400 } else { 200 }
     }
   })
 }

@@ -4,7 +4,6 @@ import error
 import json { Json }
 import sha256
 import sql { Row }
-import unicode
 import server/db { Tx }
 import server/http { Created }
 import server/row
@@ -21,12 +20,8 @@ pub fn add_routes(edit router: http.Router<Text>) {
 }
 
 type Summary = Text
-  where it.char_count() <= 500 and is_visible(it),
+  where it.char_count() <= 500 and letter.is_visible(it),
     "must be 1 to 500 characters, with something visible"
-
-fn is_visible(text: Str) -> Bool {
-  unicode.split_where(text, c => c.is_unsafe_to_print()).any(piece => not letter.is_blank(piece))
-}
 
 type ParagraphIds = List<Int> where 1 <= it.size <= 1_000, "must list 1 to 1,000 paragraphs"
 

@@ -188,6 +188,35 @@ test "a stored paragraph is kept back if its sender's name has an ending or a fo
   with_upgrade(18, inflected_rows, () => scene.expect_all_kept_back(logged_in("admin"), 5))
 }
 
+// The same build accepted a zero-width space as a title, a sender's name and a topic's.
+const invisible_rows: Sql = """
+  do $$ begin
+  insert into consultation (title) values (chr(8203));
+  insert into st_member (id, name, stamp) values ('m1', 'ann', '');
+  insert into letter_group (consultation_id) values (1);
+  insert into response (consultation_id, member_id, name, publication, digest, group_id, is_pinned)
+  values (1, 'm1', chr(8203), 'named', sha256('Far.'), 1, false);
+  insert into paragraph (consultation_id, fingerprint, weight) values (1, 'a', 0);
+  insert into part values (1, 0, 1, 'Far.', true);
+  insert into topic (consultation_id, name, name_key) values (1, chr(8203), '');
+  insert into tag values (1, 1, 1);
+  end $$
+  """
+
+test "stored invisible names can still be read" {
+  with_upgrade(18, invisible_rows, () => {
+    admin = logged_in("admin")
+    for (path, field) in [
+      ("", "items.0.title"),
+      ("/1/responses/1", "name"),
+      ("/1/topics", "items.0.name"),
+      ("/1/topics/1", "arguments.items.0.named.items.0"),
+    ] {
+      expect admin.get("/consultations{path}").text_at(field) == "\u{200b}"
+    }
+  })
+}
+
 // What a later upgrade may find. Paragraph 2 is to be merged into paragraph 1. In topics 1 and 2
 // only it is in a point, in topic 3 only the other is, and in topic 4 both are.
 const gathered_rows: Sql = """

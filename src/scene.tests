@@ -97,8 +97,12 @@ pub const evenings: Str = "The library must stay open in the evenings, when peop
 
 // A form letter, and two stories that are each longer than it.
 pub const form: Str = "I object to the closure of the maternity unit."
-pub const snow: Str = "Our daughter was born there last winter, when the road to the city was closed by snow."
-pub const last_bus: Str = "We have no car, and the last bus to the city hospital leaves our village at five."
+
+pub const snow: Str =
+  "Our daughter was born there last winter, when the road to the city was closed by snow."
+
+pub const last_bus: Str =
+  "We have no car, and the last bus to the city hospital leaves our village at five."
 
 // The ids of the responses in each group of consultation 1, as in "1 2 | 3".
 pub fn grouped() -> Text {

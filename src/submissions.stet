@@ -3,7 +3,6 @@ import error
 import json { Json }
 import sha256
 import sql { Row }
-import unicode
 import server/db { Tx }
 import server/http { SignedIn }
 import server/row
@@ -50,7 +49,8 @@ fn show(me: SignedIn<Text>, edit tx: Tx, consultation: Int) -> OwnResponse {
 }
 
 type Name = Text
-  where unicode.trim(it) != "" and it.char_count() <= 200, "must be 1 to 200 characters"
+  where it.char_count() <= 200 and letter.is_visible(it),
+    "must be 1 to 200 characters, with something visible"
 
 type Letter = Text
   where not letter.is_blank(it) and it.size <= max_letter_bytes, "must be 1 to 100,000 bytes"

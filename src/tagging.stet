@@ -3,7 +3,6 @@
 import error
 import json { Json }
 import sql { Row }
-import unicode
 import server/db { Page, Tx }
 import server/http { Created }
 import server/owned
@@ -87,7 +86,8 @@ fn rewordings(analyst: Analyst, edit tx: Tx, consultation: Int, paragraph: Int) 
 }
 
 type TopicName = Text
-  where unicode.trim(it) != "" and it.char_count() <= 200, "must be 1 to 200 characters"
+  where it.char_count() <= 200 and letter.is_visible(it),
+    "must be 1 to 200 characters, with something visible"
 
 data NewTopic is Json { name: TopicName }
 data Topic is Json, Row { id: Id<Topics>, name: Text }

@@ -217,6 +217,27 @@ test "stored invisible names can still be read" {
   })
 }
 
+// The same build could leave one letter in two groups. The older group has the later responses.
+const broken_rows: Sql = """
+  do $$ begin
+  insert into consultation (title) values ('Hospitals');
+  insert into st_member (id, name, stamp) select 'm' || n, n, '' from generate_series(1, 4) n;
+  insert into letter_group (consultation_id) values (1), (1);
+  insert into response (consultation_id, member_id, name, publication, digest, group_id, is_pinned)
+  select 1, 'm' || n, 'Ann', 'named', sha256('No.'), case when n <= 2 then 2 else 1 end, false
+  from generate_series(1, 4) n;
+  insert into paragraph (consultation_id, fingerprint, weight) values (1, 'a', 0);
+  insert into part select id, 0, 1, 'No.', true from response;
+  end $$
+  """
+
+test "stored groups stay as they are, and a new copy joins the oldest that has its letter" {
+  with_upgrade(18, broken_rows, () => {
+    _ = respondent("Cy", "No.")
+    expect grouped() == "1 2 | 3 4 5"
+  })
+}
+
 // What a later upgrade may find. Paragraph 2 is to be merged into paragraph 1. In topics 1 and 2
 // only it is in a point, in topic 3 only the other is, and in topic 4 both are.
 const gathered_rows: Sql = """

@@ -22,10 +22,12 @@ def start(port):
     return server
 
 
-def call(method, path, token=None, body=None, status=200):
+def call(method, path, token=None, body=None, status=200, key=None):
     headers = {"content-type": "application/json"}
     if token:
         headers["authorization"] = f"Bearer {token}"
+    if key:
+        headers["idempotency-key"] = key
     connection = http.client.HTTPConnection("127.0.0.1", PORTS[next(calls) % 2], timeout=60)
     began = time.monotonic()
     connection.request(method, path, None if body is None else json.dumps(body), headers)

@@ -19,6 +19,11 @@ def largest_letters(admin, tokens):
     most_words = " ".join(first + second for first in "abc" for second in "defghijklmnopqrstuvwxyz")[:200]
     for text in ["a " * 50_000, ("a " * 49 + "\n\n") * 1000]:
         call("PUT", f"{base}/response", tokens[51], {"name": most_words, "publication": "anonymous", "text": text})
+    most_stems = " ".join("áa" + first + second for first in "bc" for second in "defghijklmnopqrstuvw")
+    for n, text in enumerate(["¹" * 50_000, ("a " * 49 + "\n\n") * 1000]):
+        body = {"name": most_stems, "publication": "anonymous", "text": text}
+        for status in [200, 409]:
+            call("PUT", f"{base}/response", tokens[51], body, status, key=str(n) * 30_000)
     group = call("GET", f"{base}/groups", admin)["items"][0]
     assert group["responses"] == 50
     path = f"{base}/groups/{group['id']}"

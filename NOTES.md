@@ -1,10 +1,9 @@
 # Notes
 
 ## Open questions
-- **Should a confidential sender count toward which paragraph is a point's example?** They do, since
-  the ticket asks for the one that the most people sent, and everyone is counted elsewhere. So the
-  choice can tell the public which of a point's paragraphs somebody unnamed sent, though it only shows
-  someone else's copy. Counting just the public copies would hide that, but could quote a rarer wording.
+- **Should a withdrawal take an `Idempotency-Key` too?** It ignores one, since the ticket only asks for
+  keys on submissions. So a late retry of a withdrawal removes a response that was sent after it. That
+  publishes nothing, and a stored key would record that its owner had withdrawn.
 
 ### Decided by the owner
 - **A person is an account,** named by an email address. The spec calls for no mail, so addresses
@@ -23,6 +22,12 @@
   "Yes" and "No" are grouped together until a supervisor divides them. Topic counts aren't affected.
 - **Rate limits on public views are left to the operator.**
 - **Tagging publishes at once, and consultations don't close.**
+- **A confidential sender counts toward the choice of a point's example,** though that can tell the
+  public which of its paragraphs somebody unnamed sent.
+- **The rest of what the two reviews of 2027-01-08 put to the owner stays as it is.** README.md's
+  "Limits" gives those on signatures, quotations, unverified names, which paragraphs are the same, mail
+  footers, campaigns that start apart, paging and mended typos. An example can also hint at an anonymous
+  sender's name, and a new consultation's views can be slow until Postgres analyzes its tables.
 
 ## Rules that must always hold
 1. I count once in a topic, however many times I submit, however my letter is cut and however many of

@@ -177,6 +177,21 @@ a hash of the key and when it was used, and those go with the account.
 - **The public views have no rate limit,** and count afresh at each call, so put one in front of the
   server. With 23,000 responses and 24 topics, 40 calls at once delayed others by a second.
 
+## Limits
+- **Some signatures aren't found,** such as "DeLuca" for De Luca, "Smiths" for Smith, "Mueller" for
+  Müller, and "झा", which is one letter and a vowel sign.
+- **Analysts have to keep quotations out of topics' names and summaries.** A topic's name isn't compared
+  with any paragraph, and a summary that puts a whole paragraph in quotation marks is accepted.
+- **Names aren't verified.** An early respondent can become any example's sender, under any name, by
+  replacing their letter with that paragraph.
+- **A greeting or "> " that's typed within a paragraph makes it a different one,** which needs its own
+  tag. Spacing alone never does, even beside a tick box, so `Agree X    Disagree` and
+  `Agree    X Disagree` are one paragraph.
+- **A long mail footer can unite opposed campaigns,** until a supervisor divides them. A campaign that
+  starts as two groups needs a supervisor's join.
+- **Paging can miss an argument** whose count changes between pages.
+- **Mending a typo can end a point,** if nobody else sent its last paragraph.
+
 ## What's proved, checked and tested
 A letter is stored in **parts**, each of which is its sender's own copy of one paragraph. A part is
 **marked as public** if the public may be shown it once it's tagged.
@@ -227,7 +242,7 @@ argument has no more supporters than its topic has respondents.
 **Only tested:**
 - Which parts are the same paragraph, and bringing stored letters up to date after an upgrade.
 - The rest of grouping: finding and measuring the groups, what counts as long or alike, putting a
-  letter in the chosen group, following a supervisor's placing, and when a replacement keeps its group.
+  letter in the chosen group, and when a replacement keeps its group.
 - That letters with just the same paragraphs are in one group until a supervisor regroups, after any
   generated submissions and withdrawals. Groups that an older build stored stay as they are.
 - That each count is exact, that a withdrawal leaves other people's responses and tags alone, whose

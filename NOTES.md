@@ -64,7 +64,8 @@
   back a paragraph that isn't signed, as when Asa writes "as a". Symbols such as "+" separate a name's
   words too, and digits and vowel signs aren't letters. "ё" is an accented "е", but "й" is its own letter.
 - Each word of a name is judged by itself to be ASCII or not, so Zoë Smith isn't found in "Smiths". Its
-  letters are counted as they were given, so "Süß" has three.
+  letters are counted as they were given, so "Süß" has three. In a word that short, "ß" is just "ss",
+  so "Roß" is taken to be ASCII.
 - An argument is a point, or a tagged paragraph that's in none of that topic's points.
 - Rules 3 and 8 outrank the preferences for a point's example. It's chosen among the copies that the
   reader may see, and is left out if there are none. An unnamed sender isn't passed over for a later

@@ -1,11 +1,6 @@
 # Notes
 
-## Open questions
-- **Should a withdrawal take an `Idempotency-Key` too?** It ignores one, since the ticket only asks for
-  keys on submissions. So a late retry of a withdrawal removes a response that was sent after it. That
-  publishes nothing, and a stored key would record that its owner had withdrawn.
-
-### Decided by the owner
+## Decided by the owner
 - **A person is an account,** named by an email address. The spec calls for no mail, so addresses
   aren't confirmed and a forgotten password can't be reset. Someone with two addresses counts twice,
   and a refused sign-up shows that an address has an account.

@@ -189,6 +189,8 @@ a hash of the key and when it was used, and those go with the account.
   `Agree    X Disagree` are one paragraph.
 - **A long mail footer can unite opposed campaigns,** until a supervisor divides them. A campaign that
   starts as two groups needs a supervisor's join.
+- **A withdrawal ignores its `Idempotency-Key`.** So a late retry of one removes a response that was
+  sent after it.
 - **Paging can miss an argument** whose count changes between pages.
 - **Mending a typo can end a point,** if nobody else sent its last paragraph.
 

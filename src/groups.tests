@@ -37,6 +37,15 @@ test "greetings don't make a campaign, but the same slogan does" {
   })
 }
 
+test "a paragraph is long by its bytes, and not by its characters" {
+  with_consultation(() => {
+    (characters, groups) = each((14, "1 2"), (13, "1 | 2"))
+    _ = respondent("ann", "图".repeat(characters) + "\n\nYes.")
+    _ = respondent("bo", "图".repeat(characters) + "\n\nNo.")
+    expect grouped() == groups
+  })
+}
+
 test "the plain form letter brings together copies that were mostly personal" {
   with_consultation(() => {
     _ = respondent("ann", letter_of("a own1 own2"))

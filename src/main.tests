@@ -63,3 +63,32 @@ test "a name, a title or a summary is accepted exactly if it has something visib
     }
   })
 }
+
+test "a name has up to 200 characters, and a title up to 500" {
+  with_consultation(() => {
+    admin = logged_in("admin")
+    for (extra, status) in [(0, 201), (1, 400)] {
+      (name, title) = ("é".repeat(200 + extra), "é".repeat(500 + extra))
+      replies = [
+        scene.signed_up("person{extra}").put(own_response, submission(name, "Yes.")),
+        add_topic(admin, name),
+        admin.post("/consultations", json.object().put("title", title).finish()),
+      ]
+      for reply in replies { expect reply.status() == status }
+    }
+  })
+}
+
+test "a refused name, title or summary is told its own limit" {
+  with_consultation(() => {
+    admin = logged_in("admin")
+    for (reply, limit) in [
+      (admin.put(own_response, submission("", "Yes.")), 200),
+      (add_topic(admin, ""), 200),
+      (admin.post("/consultations", `{"title":""}`), 500),
+      (scene.add_point(admin, "", [1]), 500),
+    ] {
+      expect reply.contains("must be 1 to {limit} characters, with something visible")
+    }
+  })
+}

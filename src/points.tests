@@ -94,6 +94,17 @@ test "a summary has up to 500 characters, and a request up to 1,000 paragraphs" 
   })
 }
 
+test "a space beside a comma tells two topics apart, but not two summaries" {
+  with_consultation(() => {
+    al = add_staff("al", "analyst")
+    names = ["Bus, rail", "BUS,  RAIL", "Bus,rail"]
+    expect names.map(name => add_topic(al, name).status()) == [201, 409, 201]
+    _ = (respondent("Ann", scene.form), respondent("Bo", scene.snow))
+    expect add_point(al, "Bus, rail", [1]).status() == 201
+    expect add_point(al, "Bus,rail", [2]).status() == 409
+  })
+}
+
 test "a paragraph is in one point of each topic, and tagging it again leaves it there" {
   with_topic(al => {
     _ = respondent("Ann", "{unit_38}\n\n{no_car}\n\n{ward_40}")

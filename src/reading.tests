@@ -1,5 +1,8 @@
-import server/scenarios { anonymous }
-import ./scene { add_staff, letter_of, own_response, paragraph_on, respondent, with_consultation }
+import server/scenarios { TestClient, anonymous }
+import ./scene {
+  add_staff, form, last_bus, letter_of, own_response, paragraph_on, respondent, snow,
+  with_consultation,
+}
 
 with scenarios
 
@@ -22,6 +25,36 @@ test "a campaign has a shared text, and each sender's additions are set apart" {
     expect responses.int_at("items.1.additions.size") == 1
     expect responses.text_at("items.1.additions.0.text") == "My children read there."
     expect al.get("/consultations/1/responses/2").text_at("text") == text
+  })
+}
+
+test "the largest group is listed first, and then the newest" {
+  with_consultation(() => {
+    al = add_staff("al", "analyst")
+    for i, text in [form, snow, last_bus, last_bus] { _ = respondent("person{i}", text) }
+    groups = al.get("/consultations/1/groups")
+    expect groups.int_at("items.size") == 3
+    for at, response in [3, 2, 1] {
+      expect groups.int_at("items.{at}.id")
+        == al.get("/consultations/1/responses/{response}").int_at("group")
+    }
+  })
+}
+
+fn shared_text(analyst: TestClient) -> List<Text> {
+  reply = analyst.get("/consultations/1/groups/1/text")
+  List.filled_by(reply.int_at("items.size"), at => reply.text_at("items.{at}.text"))
+}
+
+test "a shared text is in its senders' usual order, and a tie goes to the older paragraph" {
+  with_consultation(() => {
+    al = add_staff("al", "analyst")
+    _ = respondent("ann", "{snow}\n\n{last_bus}")
+    expect shared_text(al) == []
+    _ = respondent("bo", "{last_bus}\n\n{snow}")
+    expect shared_text(al) == [snow, last_bus]
+    _ = respondent("cy", "{last_bus}\n\n{snow}")
+    expect shared_text(al) == [last_bus, snow]
   })
 }
 

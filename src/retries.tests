@@ -49,6 +49,20 @@ test "a late retry doesn't bring back a withdrawn response, and keys go with the
   })
 }
 
+test "a withdrawal ignores its key, and doesn't use it up" {
+  with_two_consultations(() => {
+    ann = signed_up("ann")
+    expect ann.put(other_response, submission("Ann", form)).status() == 201
+    for text in [form, snow] {
+      expect ann.put(own_response, submission("Ann", text)).status() == 201
+      expect ann.with_header("idempotency-key", "w1").delete(own_response).status() == 204
+    }
+
+    expect ann.get(own_response).status() == 404
+    expect send(ann, "w1", submission("Ann", last_bus)) == 201
+  })
+}
+
 test "a key lasts a day from its success, however long it is and however often it's refused" {
   with_consultation(() => {
     (ann, body) = (signed_up("ann"), submission("Ann", form))

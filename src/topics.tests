@@ -154,6 +154,17 @@ test "a short or ASCII word of a name doesn't keep back the longer words that ha
   })
 }
 
+test "a short name with ß is found as ss, but not inside a longer word" {
+  with_consultation(() => {
+    sent = submission("Eva Roß", "Yours, Ross\n\nThe crossing is unsafe.", "anonymous")
+    expect signed_up("eva").put(own_response, sent).status() == 201
+    expect tag_everything().get(view).int_at("arguments.items.size") == 2
+    topic = anonymous().get(view)
+    expect topic.int_at("arguments.items.size") == 1
+    expect topic.text_at("arguments.items.0.text") == "The crossing is unsafe."
+  })
+}
+
 test "a word of a name hides only its owner's copy, and they're still counted" {
   with_consultation(() => {
     sent = submission("May Green", "The unit may close.", "anonymous")

@@ -9,7 +9,7 @@ import server/row
 import server/row_ids { Id }
 import server/verbs { Verbs }
 import ./access { Consultations, Supervisor }
-import ./letter
+import ./labels { Heading }
 
 pub fn add_routes(edit router: http.Router<Text>) {
   router.read("GET /consultations", list)
@@ -27,11 +27,7 @@ pub fn check_exists(edit tx: Tx, id: Int) {
   _ = error.found(tx.find<Consultation>(access.consultations(), id))
 }
 
-type Title = Text
-  where it.char_count() <= 500 and letter.is_visible(it),
-    "must be 1 to 500 characters, with something visible"
-
-data NewConsultation is Json { title: Title }
+data NewConsultation is Json { title: Heading }
 
 fn add(supervisor: Supervisor, edit tx: Tx, new: NewConsultation) -> Created<Consultation> {
   Created(row.required(tx.execute_one<Consultation>("""

@@ -124,11 +124,6 @@ pub fn is_blank(text: Str) -> Bool {
   text.chars.all(c => c.is_space() or unicode.is_default_ignorable(c))
 }
 
-// Whether it has more than spaces, invisible characters and control characters.
-pub fn is_visible(text: Str) -> Bool {
-  unicode.split_where(text, c => c.is_unsafe_to_print()).any(piece => not is_blank(piece))
-}
-
 // A part as it's shown on its own, without the blank lines around it. One sender's copy stands for
 // everyone's, so it loses any controls that would put its characters in another order on a screen.
 pub fn quoted(part: Str) -> Text {

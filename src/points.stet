@@ -10,6 +10,7 @@ import server/row
 import server/row_ids { Id }
 import server/verbs { Verbs }
 import ./access { Analyst, Points, Turn }
+import ./labels { Heading }
 import ./letter
 
 pub fn add_routes(edit router: http.Router<Text>) {
@@ -19,13 +20,9 @@ pub fn add_routes(edit router: http.Router<Text>) {
   router.change("DELETE /consultations/:consultation/topics/:topic/points/:point", remove)
 }
 
-type Summary = Text
-  where it.char_count() <= 500 and letter.is_visible(it),
-    "must be 1 to 500 characters, with something visible"
-
 type ParagraphIds = List<Int> where 1 <= it.size <= 1_000, "must list 1 to 1,000 paragraphs"
 
-data NewPoint is Json { summary: Summary, paragraphs: ParagraphIds }
+data NewPoint is Json { summary: Heading, paragraphs: ParagraphIds }
 data Point is Json, Row { id: Id<Points>, summary: Text }
 
 fn add(
@@ -64,7 +61,7 @@ fn gather(
   move_into(analyst, edit tx, turn, topic, point, more.paragraphs)
 }
 
-data NewSummary is Json { summary: Summary }
+data NewSummary is Json { summary: Heading }
 
 fn reword(
   analyst: Analyst,

@@ -10,6 +10,7 @@ import server/verbs { Verbs }
 import ./access { Membership, Parts, Sender, Turn }
 import ./grouping
 import ./groups
+import ./labels { Name }
 import ./letter
 import ./publication { Publication }
 import ./retries
@@ -47,10 +48,6 @@ fn show(me: SignedIn<Text>, edit tx: Tx, consultation: Int) -> OwnResponse {
   )
   OwnResponse { id, name, publication, submitted_at, text: letter.rebuild(parts) }
 }
-
-type Name = Text
-  where it.char_count() <= 200 and letter.is_visible(it),
-    "must be 1 to 200 characters, with something visible"
 
 type Letter = Text
   where not letter.is_blank(it) and it.size <= max_letter_bytes, "must be 1 to 100,000 bytes"

@@ -70,16 +70,6 @@ test "a refused submission leaves the earlier one" {
   })
 }
 
-test "an invisible name is refused, and leaves the earlier response" {
-  with_consultation(() => {
-    ann = respondent("Ann", "First.")
-    earlier = ann.get(own_response).body
-    expect ann.put(own_response, submission("\u{200b}", "Second.")).status() == 400
-    expect ann.get(own_response).body == earlier
-    expect ann.put(own_response, submission("Ann\u{200b}", "Second.")).status() == 200
-  })
-}
-
 test "lines that are paragraphs count toward the limit" {
   with_consultation(() => {
     most = wide_line + "\nNo.".repeat(999)

@@ -10,6 +10,7 @@ import server/row_ids { Id }
 import server/verbs { Verbs }
 import ./access { Analyst, Topics }
 import ./consultations
+import ./labels { Name }
 import ./letter
 
 pub fn add_routes(edit router: http.Router<Text>) {
@@ -85,11 +86,7 @@ fn rewordings(analyst: Analyst, edit tx: Tx, consultation: Int, paragraph: Int) 
     """)
 }
 
-type TopicName = Text
-  where it.char_count() <= 200 and letter.is_visible(it),
-    "must be 1 to 200 characters, with something visible"
-
-data NewTopic is Json { name: TopicName }
+data NewTopic is Json { name: Name }
 data Topic is Json, Row { id: Id<Topics>, name: Text }
 
 fn add_topic(analyst: Analyst, edit tx: Tx, consultation: Int, new: NewTopic) -> Created<Topic> {

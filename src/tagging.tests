@@ -47,14 +47,6 @@ test "a tag lasts as long as its topic, and as anyone sends its paragraph" {
   })
 }
 
-test "a topic's name can't be invisible" {
-  with_consultation(() => {
-    al = add_staff("al", "analyst")
-    expect scene.add_topic(al, "\u{200b}").status() == 400
-    expect scene.add_topic(al, "Ann\u{200b}").status() == 201
-  })
-}
-
 test "only staff tag, and only within one consultation" {
   with_consultation(() => {
     (sue, ann) = (add_staff("sue", "supervisor"), respondent("ann", "Libraries."))

@@ -1,5 +1,6 @@
-// Cutting a letter into paragraphs, and telling when two people sent the same one.
+// Cutting a letter into paragraphs, and showing one of them by itself.
 import unicode
+import ./text_forms { as_counted }
 
 // A line that has more letters and digits than this wasn't wrapped.
 const max_wrapped_letters = 100
@@ -67,7 +68,7 @@ fn run_has_wide_line(lines: [Str], first: Size) -> Bool {
 }
 
 fn is_wide(line: Str) -> Bool {
-  letters = visible_text(line).char_list().count(c => unicode.is_letter(c) or unicode.is_digit(c))
+  letters = as_counted(line).char_list().count(c => unicode.is_letter(c) or unicode.is_digit(c))
   letters > max_wrapped_letters
 }
 
@@ -133,81 +134,4 @@ pub fn quoted(part: Str) -> Text {
 
 fn is_direction_control(c: Char) -> Bool {
   c is '\u{61c}' | '\u{200e}' | '\u{200f}' | '\u{202a}'..='\u{202e}' | '\u{2066}'..='\u{2069}'
-}
-
-// Two parts are the same paragraph if this is equal. It leaves out what mail programs and word
-// processors change as a text is pasted: wrapping, spacing, case, the style of quotation marks and
-// invisible characters. A space only counts where two words would run together without it.
-pub fn key_of(part: Str) -> Text {
-  var key = "", ends_in_word = false
-  for word in normalized(part).words() {
-    var is_after_word = ends_in_word
-    for typed in word.chars {
-      c = plain_form(typed)
-      if c == '\u{307}' and key.ends_with("i") { continue }  // This dot is left from a Turkish İ.
-      ends_in_word = kind_of(c) is :spaced
-      if is_after_word and ends_in_word { key.push(' ') }
-      is_after_word = false
-      key.push_char(c)
-    }
-  }
-
-  key
-}
-
-// A part's distinct words, as its key spells them. Spaces, punctuation and symbols separate them.
-pub fn distinct_words(part: Str) -> List<Text> {
-  // A key drops the gaps in some scripts, so a comma stands for each that separates words. Of those
-  // scripts, only Korean is wrapped at its spaces.
-  is_korean = part.chars.any(c => unicode.script(c) is :hangul)
-  lines = part.lines().map(line => unicode.words(line).join(","))
-  key = key_of(lines.join(if is_korean { "," } else { "\n" }))
-  words = unicode.split_where(key, c => kind_of(c) is :other).filter(word => word != "")
-  Set.of(words.map(word => copy word)).keys()
-}
-
-fn plain_form(c: Char) -> Char {
-  match c {
-    '‚' | '‛' | '‹' | '›' | 'ʼ' | '\u{ff07}' => '\''
-    '„' | '\u{201f}' | '«' | '»' | '「' | '」' | '『' | '』' | '\u{301d}' | '\u{301e}' | '\u{301f}'
-      | '\u{ff02}' => '"'
-    'ı' => 'i'  // In Turkish, its capital is I.
-    else => c
-  }
-}
-
-// The text as a reader would count its letters. It has nothing invisible, no apostrophe that
-// Unicode calls a letter, and one character for a letter that was typed in pieces.
-pub fn visible_text(text: Str) -> Text {
-  visible = unicode.split_where(text, unicode.is_default_ignorable).join("")
-  unicode.nfc(visible.replace("ʼ", "'"))
-}
-
-// The text in lower case, with single spaces, no curly quotation marks and nothing invisible.
-pub fn normalized(part: Str) -> Text {
-  var plain = ""
-  for c in part.chars {
-    match c {
-      '‘' | '’' => plain.push('\'')
-      '“' | '”' => plain.push('"')
-      else => if not unicode.is_default_ignorable(c) { plain.push_char(c) }
-    }
-  }
-
-  unicode.name_key(unicode.words(plain).join(" "))
-}
-
-// Whether a character is part of a word, and if so, whether its script puts spaces between words.
-pub type Kind = spaced | unspaced | other
-
-pub fn kind_of(c: Char) -> Kind {
-  is_in_word =
-    unicode.is_letter(c) or unicode.is_digit(c) or unicode.category(c).label.starts_with("M")
-  if not is_in_word { return :other }
-  if c == 'ー' { return :unspaced }  // Both kana have this, so Unicode gives it no script.
-  match unicode.script(c) {
-    :han | :hiragana | :katakana | :bopomofo | :hangul => :unspaced
-    :thai | :lao | :khmer | :myanmar | :tibetan => :unspaced
-    else => :spaced
-  }
 }

@@ -1,15 +1,9 @@
+import ./text_forms { normalized }
+
 expect cut("One.") == ["One."]
 expect cut("One,\nwrapped.\n\nTwo.\n") == ["One,\nwrapped.\n\n", "Two.\n"]
 expect cut("\n\n One.\r\n \t\r\n\r\n  Two.\n\n") == ["\n\n One.\r\n \t\r\n\r\n", "  Two.\n\n"]
 expect cut("Één.\n\u{a0}\n二。") == ["Één.\n\u{a0}\n", "二。"]
-
-expect normalized(" Don’t  close\r\nthe “CAFÉ”.\n\n") == `don't close the "café".`
-expect normalized("\u{feff}cafe\u{301}") == normalized("café")
-expect normalized("Close it.") != normalized("Close it?")
-expect normalized("10² homes") != normalized("102 homes")
-
-expect key_of("Now  here,\nat 5 o’clock.") == "now here,at 5 o'clock."
-expect key_of("resume") != key_of("résumé")
 
 expect quoted("\u{feff}\n  Keep it\r\nopen ❤\u{fe0f}\n\u{200b}\n") == "Keep it\r\nopen ❤\u{fe0f}"
 
@@ -141,16 +135,3 @@ test "a run is cut at every line if any of them is too wide, and otherwise at no
   parts.push("Yours,{ending}Cy")
   expect cut(parts.join("")) == parts
 }
-
-expect distinct_words("No car, NO bus: 2+2 isn’t £40!")
-  == ["no", "car", "bus", "2", "isn", "t", "40"]
-
-expect distinct_words("isnʼt well-\r\nused\nhere\u{a0}now")
-  == ["isn", "t", "well", "used", "here", "now"]
-
-expect distinct_words("Café cafe\u{301} ca\u{ad}f\u{200b}é cafe") == ["café", "cafe"]
-expect distinct_words("açık AÇIK İpek ipek Straße STRASSE").size == 3
-expect distinct_words("* * * — 😀 ≠ \u{200b}") == []
-expect distinct_words("अस्पताल दूर है।") == ["अस्पताल", "दूर", "है"]
-expect distinct_words("병원이 너무\n멀다.") == ["병원이", "너무", "멀다"]
-expect distinct_words("医院\r\n太远，没有 车。") == ["医院太远", "没有", "车"]

@@ -11,7 +11,7 @@ import server/row_ids { Id }
 import server/verbs { Verbs }
 import ./access { Analyst, Points, Turn }
 import ./labels { Heading }
-import ./letter
+import ./text_forms
 
 pub fn add_routes(edit router: http.Router<Text>) {
   router.change("POST /consultations/:consultation/topics/:topic/points", add)
@@ -108,7 +108,7 @@ fn unused_fingerprint(
   summary: Str,
   rewording: Int? = none,
 ) -> [u8; 32] {
-  fingerprint = sha256.sha256(letter.key_of(summary))
+  fingerprint = sha256.sha256(text_forms.key_of(summary))
   paragraphs = access.editable_paragraphs(turn)
   if tx.one<Int>("select id from {paragraphs} where fingerprint = {fingerprint}") is not none {
     fail error.conflict("a summary can't be a paragraph that somebody sent", code: "quotation")

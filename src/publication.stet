@@ -3,9 +3,8 @@ part proofs/publication
 
 import json { Json }
 import sql { Row }
-import text_search
 import unicode
-import ./letter
+import ./text_forms { as_counted, bare_words, kind_of, normalized }
 
 pub type Publication = named | anonymous | confidential
 pub Publication is Json
@@ -13,12 +12,12 @@ pub Publication is Row
 
 // Whether the public may be shown this part of someone's letter, once it's tagged.
 pub fn is_public(publication: Publication, name: Str, part: Str) -> Bool {
-  spec text = letter.normalized(part)
+  spec text = normalized(part)
   claim if publication is :confidential { not result }
   claim if publication is :named { result }
   spec has_signature = any sought in name_and_words(name) {
-    has_name(text, letter.normalized(sought))
-      or has_letters_of(bare_words(text), bare_words(letter.normalized(sought)))
+    has_name(text, normalized(sought))
+      or has_letters_of(bare_words(text), bare_words(normalized(sought)))
   }
 
   spec has_stem = any word in words_of(name) {
@@ -29,14 +28,12 @@ pub fn is_public(publication: Publication, name: Str, part: Str) -> Bool {
 
   // Nobody who asked for anonymity is published with their name or a word of it, wherever it is.
   claim every at: Int {
-    if publication is :anonymous and is_signed_at(text, letter.normalized(name), at) { not result }
+    if publication is :anonymous and is_signed_at(text, normalized(name), at) { not result }
   }
 
   claim every word in words_of(name) {
     every at: Int {
-      if publication is :anonymous and is_signed_at(text, letter.normalized(word), at) {
-        not result
-      }
+      if publication is :anonymous and is_signed_at(text, normalized(word), at) { not result }
     }
   }
 
@@ -58,7 +55,7 @@ fn allows(publication: Publication, traces: Traces, part: Str) -> Bool {
     :named => true
 
     // People sign a form letter even so.
-    :anonymous => not is_signed(letter.normalized(part), traces)
+    :anonymous => not is_signed(normalized(part), traces)
     :confidential => false
   }
 }
@@ -75,8 +72,8 @@ data Signature { normalized: Text, letters: Text }
 
 fn signatures_of(name: Str) -> List<Signature> {
   name_and_words(name).map(sought => {
-    normalized = letter.normalized(sought)
-    Signature { letters: bare_words(normalized).join(""), normalized }
+    text = normalized(sought)
+    Signature { letters: bare_words(text).join(""), normalized: text }
   })
 }
 
@@ -88,7 +85,7 @@ fn stems_of(name: Str) -> List<Text> {
     .map(word => bare_text(word))
 }
 
-fn bare_text(typed: Str) -> Text { bare_words(letter.normalized(typed)).join(" ") }
+fn bare_text(typed: Str) -> Text { bare_words(normalized(typed)).join(" ") }
 
 // The whole name still counts, since it may be all initials, or be signed with no gaps. It may have
 // been pasted with a footnote number.
@@ -100,9 +97,8 @@ fn is_raised_digit(c: Char) -> Bool { c is '⁰' | '¹' | '²' | '³' | '⁴'..=
 
 // This leaves out initials. Letters are counted before normalizing, which turns "ß" into two.
 fn words_of(name: Str) -> List<Text> {
-  visible = letter.visible_text(name)
   unicode
-    .split_where(visible, c => letter.kind_of(c) is :other)
+    .split_where(as_counted(name), c => kind_of(c) is :other)
     .filter(word => letters_in(word) >= 2)
     .map(word => copy word)
 }
@@ -116,33 +112,6 @@ inline fn is_signed(text: Str, traces: Traces) -> Bool {
   bare = words.join(" ")
   traces.signatures.any(each => mentions(text, each.normalized) or spells_out(words, each.letters))
     or traces.stems.any(stem => bare.contains(stem))
-}
-
-// A text's words, without accents or punctuation. Where a script has no spaces, a name can begin
-// anywhere, so each of its characters is a word.
-fn bare_words(text: Str) -> List<Text> {
-  var apart = ""
-  for c in text_search.fold(unicode.nfkc(with_symbols_apart(text))).chars {
-    match letter.kind_of(c) {
-      :spaced => apart.push_char(c)
-      :unspaced => apart.add(" {c} ")
-      :other => apart.push(' ')
-    }
-  }
-
-  apart.words().map(word => copy word)
-}
-
-// A symbol mustn't become part of the word beside it, as "¹" and "™" would once NFKC spells them
-// out. Nor must any mark that's on it.
-fn with_symbols_apart(text: Str) -> Text {
-  var apart = ""
-  for grapheme in unicode.graphemes(text) {
-    is_symbol = not grapheme.is_ascii() and grapheme.chars.any(c => letter.kind_of(c) is :other)
-    if is_symbol { apart.add(" {grapheme} ") } else { apart.add(grapheme) }
-  }
-
-  apart
 }
 
 // Whether some words in a row have just these letters, wherever the gaps fall.

@@ -6,8 +6,8 @@ import sha256
 import server/db { Tx }
 import ./access { PublicPart, Sample, Turn }
 import ./grouping
-import ./letter
 import ./publication
+import ./text_forms
 
 // Each consultation is done in one transaction, and only once, however many copies start together.
 pub fn catch_up() {
@@ -51,7 +51,7 @@ fn renew_paragraphs(edit tx: Tx, turn: Turn) {
 }
 
 fn renew(edit tx: Tx, turn: Turn, sample: Sample) {
-  key = letter.key_of(sample.text)
+  key = text_forms.key_of(sample.text)
   fingerprint = sha256.sha256(key)
   paragraphs = access.editable_paragraphs(turn)
   twin = tx.one<Int>(
@@ -63,7 +63,7 @@ fn renew(edit tx: Tx, turn: Turn, sample: Sample) {
   } else {
     tx.execute("""
       update {paragraphs} set fingerprint = {fingerprint}, weight = {grouping.weight_of(key)},
-        words = {letter.distinct_words(sample.text)}::text[]
+        words = {text_forms.distinct_words(sample.text)}::text[]
       where id = {sample.id}
       """)
   }

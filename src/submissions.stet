@@ -14,6 +14,7 @@ import ./labels { Name }
 import ./letter
 import ./publication { Publication }
 import ./retries
+import ./text_forms
 
 const max_letter_bytes = 100_000
 const max_paragraphs = 1_000
@@ -78,7 +79,7 @@ fn drafts_of(sent: Submission) -> List<Draft> {
   claim if succeeds {
     result.size == texts.size and every at, draft in result {
       draft.text == texts[at]
-        and draft.fingerprint == sha256.sha256(letter.key_of(texts[at]))
+        and draft.fingerprint == sha256.sha256(text_forms.key_of(texts[at]))
         and draft.is_public == publication.is_public(sent.publication, sent.name, texts[at])
     }
   }
@@ -90,12 +91,12 @@ fn drafts_of(sent: Submission) -> List<Draft> {
 
   marks = publication.marks(sent.publication, sent.name, parts)
   List.filled_by(parts.size, at => {
-    key = letter.key_of(parts[at])
+    key = text_forms.key_of(parts[at])
     Draft {
       text: parts[at],
       fingerprint: sha256.sha256(key),
       weight: grouping.weight_of(key),
-      words: letter.distinct_words(parts[at]),
+      words: text_forms.distinct_words(parts[at]),
       is_public: marks[at],
     }
   })

@@ -12,6 +12,7 @@ import ./access { Analyst, Topics }
 import ./consultations
 import ./labels { Name }
 import ./letter
+import ./text_forms
 
 pub fn add_routes(edit router: http.Router<Text>) {
   router.query("GET /consultations/:consultation/paragraphs", list_paragraphs)
@@ -93,7 +94,7 @@ fn add_topic(analyst: Analyst, edit tx: Tx, consultation: Int, new: NewTopic) ->
   topics = access.editable_topics(analyst, access.take_turn(edit tx, consultation))
   added = tx.execute_one<Topic>("""
     insert into {topics} (consultation_id, name, name_key)
-    values ({consultation}, {new.name}, {letter.normalized(new.name)})
+    values ({consultation}, {new.name}, {text_forms.normalized(new.name)})
     on conflict (consultation_id, name_key) do nothing returning *
     """)
   Created(added else fail error.conflict("there's already a topic of that name", code: "taken"))

@@ -1,5 +1,23 @@
 // Why comparing words finds every signature.
-part of publication
+part of signatures
+
+pub proof fn name_and_words_are_found(name: Str, part: Str) {
+  spec text = normalized(part)
+  claim every at: Int {
+    if is_signed_at(text, normalized(name), at) { is_found_by_spelling(name, part) }
+  }
+
+  claim every word in words_of(name) {
+    every at: Int {
+      if is_signed_at(text, normalized(word), at) { is_found_by_spelling(name, part) }
+    }
+  } by {
+    signatures_are_found(text, normalized(word))
+    prove name_and_words(name).has(word)
+  }
+
+  signatures_are_found(text, normalized(name))
+}
 
 proof fn signatures_are_found(text: [u8], name: [u8]) {
   claim every at: Int {

@@ -1,3 +1,5 @@
+import ./publication { is_public }
+
 test "an anonymous sender's paragraph is kept back if it has their name" {
   for (name, part) in [
     ("Ann Smith", "Keep it open.\nYours,\n—ANN\r\nSMITH."),

@@ -2,7 +2,6 @@
 // once, by their own summary.
 import error
 import json { Json }
-import sha256
 import sql { Row }
 import server/db { Tx }
 import server/http { Created }
@@ -11,7 +10,7 @@ import server/row_ids { Id }
 import server/verbs { Verbs }
 import ./access { Analyst, Points, Turn }
 import ./labels { Heading }
-import ./text_forms
+import ./paragraphs { profile_of }
 
 pub fn add_routes(edit router: http.Router<Text>) {
   router.change("POST /consultations/:consultation/topics/:topic/points", add)
@@ -108,7 +107,7 @@ fn unused_fingerprint(
   summary: Str,
   rewording: Int? = none,
 ) -> [u8; 32] {
-  fingerprint = sha256.sha256(text_forms.key_of(summary))
+  fingerprint = profile_of(summary).fingerprint
   paragraphs = access.editable_paragraphs(turn)
   if tx.one<Int>("select id from {paragraphs} where fingerprint = {fingerprint}") is not none {
     fail error.conflict("a summary can't be a paragraph that somebody sent", code: "quotation")

@@ -2,12 +2,10 @@
 // the rules for reading a letter change. A migration then marks each consultation as stale, and
 // this brings it up to date before the server starts. It doesn't cut any letter again, or regroup
 // it.
-import sha256
 import server/db { Tx }
 import ./access { PublicPart, Sample, Turn }
-import ./grouping
+import ./paragraphs { Profile }
 import ./publication
-import ./text_forms
 
 // Each consultation is done in one transaction, and only once, however many copies start together.
 pub fn catch_up() {
@@ -51,19 +49,16 @@ fn renew_paragraphs(edit tx: Tx, turn: Turn) {
 }
 
 fn renew(edit tx: Tx, turn: Turn, sample: Sample) {
-  key = text_forms.key_of(sample.text)
-  fingerprint = sha256.sha256(key)
-  paragraphs = access.editable_paragraphs(turn)
-  twin = tx.one<Int>(
-    "select id from {paragraphs} where fingerprint = {fingerprint} and id <> {sample.id}"
-  )
+  Profile { fingerprint, weight, words } = paragraphs.profile_of(sample.text)
+  rows = access.editable_paragraphs(turn)
+  twin =
+    tx.one<Int>("select id from {rows} where fingerprint = {fingerprint} and id <> {sample.id}")
 
   if twin is some(into) {
     access.merge_paragraphs(edit tx, turn, sample.id, into)
   } else {
     tx.execute("""
-      update {paragraphs} set fingerprint = {fingerprint}, weight = {grouping.weight_of(key)},
-        words = {text_forms.distinct_words(sample.text)}::text[]
+      update {rows} set fingerprint = {fingerprint}, weight = {weight}, words = {words}::text[]
       where id = {sample.id}
       """)
   }

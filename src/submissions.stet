@@ -8,10 +8,10 @@ import server/http { SignedIn }
 import server/row
 import server/verbs { Verbs }
 import ./access { Membership, Parts, Sender, Turn }
-import ./grouping
 import ./groups
 import ./labels { Name }
 import ./letter
+import ./paragraphs { Profile }
 import ./publication { Publication }
 import ./retries
 import ./text_forms
@@ -71,7 +71,7 @@ fn receive(
 }
 
 // A part of a letter that hasn't been saved yet.
-data Draft { text: Text, fingerprint: [u8; 32], weight: Size, words: List<Text>, is_public: Bool }
+data Draft { text: Text, profile: Profile, is_public: Bool }
 
 fn drafts_of(sent: Submission) -> List<Draft> {
   spec texts = letter.cut(sent.text)
@@ -79,7 +79,7 @@ fn drafts_of(sent: Submission) -> List<Draft> {
   claim if succeeds {
     result.size == texts.size and every at, draft in result {
       draft.text == texts[at]
-        and draft.fingerprint == sha256.sha256(text_forms.key_of(texts[at]))
+        and draft.profile.fingerprint == sha256.sha256(text_forms.key_of(texts[at]))
         and draft.is_public == publication.is_public(sent.publication, sent.name, texts[at])
     }
   }
@@ -90,15 +90,10 @@ fn drafts_of(sent: Submission) -> List<Draft> {
   }
 
   marks = publication.marks(sent.publication, sent.name, parts)
-  List.filled_by(parts.size, at => {
-    key = text_forms.key_of(parts[at])
-    Draft {
-      text: parts[at],
-      fingerprint: sha256.sha256(key),
-      weight: grouping.weight_of(key),
-      words: text_forms.distinct_words(parts[at]),
-      is_public: marks[at],
-    }
+  List.filled_by(parts.size, at => Draft {
+    text: parts[at],
+    profile: paragraphs.profile_of(parts[at]),
+    is_public: marks[at],
   })
 }
 
@@ -129,8 +124,8 @@ fn submit(edit tx: Tx, sender: Sender, consultation: Int, sent: Submission) -> h
   (response, parts) = (access.editable_response(turn, sender), access.editable_parts(turn, sender))
   earlier = tx.one<Membership>("select id as response_id, group_id, is_pinned from {response}")
   replaced = tx.execute_all<Int>("delete from {parts} where true returning paragraph_id")
-  paragraphs = add_paragraphs(edit tx, turn, drafts)
-  place = groups.find_place(edit tx, turn, paragraphs, earlier, replaced)
+  paragraph_ids = paragraphs.add(edit tx, turn, drafts.map(draft => draft.profile))
+  place = groups.find_place(edit tx, turn, paragraph_ids, earlier, replaced)
 
   id = row.required(tx.execute_one<Int>("""
     insert into {response}
@@ -145,7 +140,7 @@ fn submit(edit tx: Tx, sender: Sender, consultation: Int, sent: Submission) -> h
   _ = tx.insert_all(parts, List.filled_by(drafts.size, position => NewPart {
     response_id: id,
     position,
-    paragraph_id: paragraphs[position],
+    paragraph_id: paragraph_ids[position],
     text: drafts[position].text,
     is_public: drafts[position].is_public,
   }))
@@ -154,33 +149,4 @@ fn submit(edit tx: Tx, sender: Sender, consultation: Int, sent: Submission) -> h
   access.remove_unsent_paragraphs(edit tx, turn, replaced)
   groups.remove_if_empty(edit tx, turn, place.left)
   http.json(if earlier is none { 201 } else { 200 }, json.object().put("id", id).finish())
-}
-
-data NewParagraph is Row {
-  consultation_id: Int,
-  fingerprint: [u8; 32],
-  weight: Int,
-  words: List<Text>,
-}
-
-data Known is Row { id: Int, fingerprint: [u8; 32] }
-
-// Adds the paragraphs that nobody has sent before, and returns the id of each draft's paragraph.
-fn add_paragraphs(edit tx: Tx, turn: Turn, drafts: [Draft]) -> List<Int> {
-  paragraphs = access.editable_paragraphs(turn)
-  new = drafts.map(draft => NewParagraph {
-    consultation_id: turn.consultation,
-    fingerprint: draft.fingerprint,
-    weight: draft.weight,
-    words: draft.words,
-  })
-
-  _ = tx.insert_all(paragraphs, new, on_conflict: "(consultation_id, fingerprint) do nothing")
-
-  fingerprints = drafts.map(draft => draft.fingerprint)
-  known = tx.all<Known>(
-    "select id, fingerprint from {paragraphs} where fingerprint = any({fingerprints})"
-  )
-  ids = Map.of(known, paragraph => (paragraph.fingerprint, paragraph.id))
-  drafts.map(draft => ids.get(draft.fingerprint) else panic("each paragraph was just added"))
 }

@@ -1,5 +1,4 @@
 // The consultations that people can respond to.
-import error
 import json { Json }
 import sql { Row }
 import server/db { Page, Tx }
@@ -20,11 +19,6 @@ data Consultation is Json, Row { id: Id<Consultations>, title: Text }
 
 fn list(_: Anyone, paging: owned.Wanted<100>) -> Page<Consultation> {
   db.page<Consultation>(access.consultations(), "id", paging.page())
-}
-
-// Fails with 404 if there's no such consultation.
-pub fn check_exists(edit tx: Tx, id: Int) {
-  _ = error.found(tx.find<Consultation>(access.consultations(), id))
 }
 
 data NewConsultation is Json { title: Heading }

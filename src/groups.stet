@@ -1,6 +1,5 @@
 // Every response is in one group, and a group of several is a campaign. A group stores no text. Its
 // shared text is worked out from its responses, so it can't be stale or outlast its senders.
-import error
 import sql { Row }
 import server/db { Tx }
 import server/row
@@ -23,15 +22,6 @@ pub fn tallies(consultation: Int, groups: [Int]) -> sql.Rows<Tally> {
     from {access.sendings(consultation)} where group_id = any({groups})
     group by group_id, paragraph_id
     """
-}
-
-// Fails with 404 unless the consultation has this group.
-pub fn check_exists(edit tx: Tx, consultation: Int, group: Int) {
-  _ = error.found(
-    tx.one<Int>(
-      "select response_id from {access.memberships(consultation)} where group_id = {group} limit 1"
-    )
-  )
 }
 
 // `left` has the groups that a submission may have emptied.

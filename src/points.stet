@@ -10,6 +10,7 @@ import server/row_ids { Id }
 import server/verbs { Verbs }
 import ./access { Analyst, Points, Turn }
 import ./labels { Heading }
+import ./must_exist
 import ./paragraphs { profile_of }
 
 pub fn add_routes(edit router: http.Router<Text>) {
@@ -32,8 +33,8 @@ fn add(
   new: NewPoint,
 ) -> Created<Point> {
   turn = access.take_turn(edit tx, consultation)
-  _ = error.found(tx.one<Int>("select id from {access.topics(consultation)} where id = {topic}"))
-  check_paragraphs_exist(edit tx, turn, new.paragraphs)
+  must_exist.topic(edit tx, consultation, topic)
+  must_exist.paragraphs(analyst, edit tx, consultation, new.paragraphs)
   fingerprint = unused_fingerprint(analyst, edit tx, turn, topic, new.summary)
   point = row.required(tx.execute_one<Point>("""
     insert into {access.editable_points(analyst, turn)}
@@ -55,8 +56,8 @@ fn gather(
   more: Gathering,
 ) {
   turn = access.take_turn(edit tx, consultation)
-  check_point_exists(analyst, edit tx, turn, topic, point)
-  check_paragraphs_exist(edit tx, turn, more.paragraphs)
+  must_exist.point(analyst, edit tx, consultation, point, in_topic: topic)
+  must_exist.paragraphs(analyst, edit tx, consultation, more.paragraphs)
   move_into(analyst, edit tx, turn, topic, point, more.paragraphs)
 }
 
@@ -71,7 +72,7 @@ fn reword(
   new: NewSummary,
 ) {
   turn = access.take_turn(edit tx, consultation)
-  check_point_exists(analyst, edit tx, turn, topic, point)
+  must_exist.point(analyst, edit tx, consultation, point, in_topic: topic)
   fingerprint = unused_fingerprint(analyst, edit tx, turn, topic, new.summary, rewording: point)
   tx.execute("""
     update {access.editable_points(analyst, turn)}
@@ -85,18 +86,6 @@ fn remove(analyst: Analyst, edit tx: Tx, consultation: Int, topic: Int, point: I
   tx.must_change("delete from {points} where topic_id = {topic} and id = {point}")
 }
 
-// Fails with 404 unless it's in the topic.
-fn check_point_exists(analyst: Analyst, edit tx: Tx, turn: Turn, topic: Int, point: Int) {
-  points = access.points(analyst, turn.consultation)
-  _ = error.found(tx.one<Int>("select id from {points} where topic_id = {topic} and id = {point}"))
-}
-
-// Fails with 404 unless they're all in the consultation.
-fn check_paragraphs_exist(edit tx: Tx, turn: Turn, ids: [Int]) {
-  found = tx.all<Int>("select id from {access.editable_paragraphs(turn)} where id = any({ids})")
-  if Set.of(found) != Set.of(ids) { fail error.not_found() }
-}
-
 // Fails with 409 if the summary is another point's, or is somebody's paragraph, which would outlast
 // their withdrawal.
 fn unused_fingerprint(
@@ -108,7 +97,7 @@ fn unused_fingerprint(
   rewording: Int? = none,
 ) -> [u8; 32] {
   fingerprint = profile_of(summary).fingerprint
-  paragraphs = access.editable_paragraphs(turn)
+  paragraphs = access.paragraphs(analyst, turn.consultation)
   if tx.one<Int>("select id from {paragraphs} where fingerprint = {fingerprint}") is not none {
     fail error.conflict("a summary can't be a paragraph that somebody sent", code: "quotation")
   }

@@ -7,9 +7,9 @@ import server/http
 import server/owned
 import server/verbs { Verbs }
 import ./access { Analyst, Received }
-import ./consultations
 import ./groups
 import ./letter
+import ./must_exist
 import ./publication { Publication }
 
 pub fn add_routes(edit router: http.Router<Text>) {
@@ -24,7 +24,7 @@ type Paging = owned.Wanted<50>
 data Group is Json, Row { id: Int, responses: Int }
 
 fn list_groups(_: Analyst, edit tx: Tx, consultation: Int, paging: Paging) -> Page<Group> {
-  consultations.check_exists(edit tx, consultation)
+  must_exist.consultation(edit tx, consultation)
   rows: sql.Rows<Group> = """
     select group_id as id, count(*) as responses from {access.memberships(consultation)}
     group by group_id
@@ -43,7 +43,7 @@ fn show_shared_text(
   group: Int,
   paging: Paging,
 ) -> Page<SharedParagraph> {
-  groups.check_exists(edit tx, consultation, group)
+  must_exist.group(edit tx, consultation, group)
   rows: sql.Rows<SharedParagraph> = """
     select paragraph_id as paragraph, senders, mean_position, (
       select text from {access.wordings(analyst, consultation)} wording
@@ -104,7 +104,7 @@ fn list_responses(
   group: Int,
   paging: Paging,
 ) -> Page<Separated> {
-  groups.check_exists(edit tx, consultation, group)
+  must_exist.group(edit tx, consultation, group)
   rows = access.received(analyst, consultation).where("group_id = {group}")
   page = tx.page<Received>(rows, "id", paging.page())
   items = page.items.map(each => separate(each, parts_of(analyst, edit tx, consultation, each.id)))

@@ -6,6 +6,7 @@ import server/http { Created }
 import server/verbs { Verbs }
 import ./access { Supervisor, Turn }
 import ./groups
+import ./must_exist
 
 pub fn add_routes(edit router: http.Router<Text>) {
   router.change("POST /consultations/:consultation/groups/:group/join", join)
@@ -14,13 +15,12 @@ pub fn add_routes(edit router: http.Router<Text>) {
 
 data Group is Json { id: Int, responses: Int }
 
-// Fails with 404 unless the consultation has this group.
-fn responses_in(edit tx: Tx, turn: Turn, group: Int) -> List<Int> {
-  responses = tx.all<Int>(
-    "select response_id from {access.memberships(turn.consultation)} where group_id = {group}"
+// Fails with 404 unless the consultation has all of these groups.
+fn responses_in(edit tx: Tx, turn: Turn, ids: [Int]) -> List<Int> {
+  for id in Set.of(ids) { must_exist.group(edit tx, turn.consultation, id) }
+  tx.all<Int>(
+    "select response_id from {access.memberships(turn.consultation)} where group_id = any({ids})"
   )
-  if responses.is_empty() { fail error.not_found() }
-  responses
 }
 
 data Joining is Json { groups: List<Int> }
@@ -38,8 +38,7 @@ fn join(
   }
 
   turn = access.take_turn(edit tx, consultation)
-  var responses = responses_in(edit tx, turn, group)
-  for other in Set.of(joining.groups) { responses.append(responses_in(edit tx, turn, other)) }
+  responses = responses_in(edit tx, turn, [group] + joining.groups)
   tx.execute(access.pin_responses(supervisor, turn, responses, group))
   groups.remove_if_empty(edit tx, turn, joining.groups)
   Group { id: group, responses: responses.size }
@@ -57,7 +56,7 @@ fn divide(
   dividing: Dividing,
 ) -> Created<Group> {
   turn = access.take_turn(edit tx, consultation)
-  responses = responses_in(edit tx, turn, group)
+  responses = responses_in(edit tx, turn, [group])
   chosen = Set.of(match dividing.move {
     :responses(listed) => copy listed
     :paragraph(paragraph) => tx.all<Int>("""

@@ -9,9 +9,9 @@ import server/owned
 import server/row_ids { Id }
 import server/verbs { Verbs }
 import ./access { Analyst, Topics }
-import ./consultations
 import ./labels { Name }
 import ./letter
+import ./must_exist
 import ./text_forms
 
 pub fn add_routes(edit router: http.Router<Text>) {
@@ -40,7 +40,7 @@ fn list_paragraphs(
   filter: Filter,
   paging: owned.Wanted<50>,
 ) -> Page<Paragraph> {
-  consultations.check_exists(edit tx, consultation)
+  must_exist.consultation(edit tx, consultation)
   tags = access.tags(consultation)
   var rows: sql.Rows<Paragraph> = """
     select id, senders,
@@ -57,8 +57,7 @@ fn list_paragraphs(
 
   // `is true` has Postgres hash each set. As joins, two sets of 20,000 could take seconds.
   if filter.point is some(point) {
-    points = access.points(analyst, consultation)
-    _ = error.found(tx.one<Int>("select id from {points} where id = {point}"))
+    must_exist.point(analyst, edit tx, consultation, point)
     rows = rows.where("(id in (select paragraph_id from {tags} where point_id = {point})) is true")
   }
 
@@ -107,10 +106,8 @@ fn remove_topic(analyst: Analyst, edit tx: Tx, consultation: Int, topic: Int) {
 
 fn tag(analyst: Analyst, edit tx: Tx, consultation: Int, topic: Int, paragraph: Int) {
   turn = access.take_turn(edit tx, consultation)
-  _ = error.found(tx.find<Topic>(access.topics(consultation), topic))
-  _ = error.found(
-    tx.one<Int>("select id from {access.editable_paragraphs(turn)} where id = {paragraph}")
-  )
+  must_exist.topic(edit tx, consultation, topic)
+  must_exist.paragraphs(analyst, edit tx, consultation, [paragraph])
   tx.execute("""
     insert into {access.editable_tags(analyst, turn)} (consultation_id, topic_id, paragraph_id)
     values ({consultation}, {topic}, {paragraph}) on conflict do nothing

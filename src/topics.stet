@@ -11,8 +11,8 @@ import server/http
 import server/owned
 import server/verbs { Verbs }
 import ./access { Reader, Supporter }
-import ./consultations
 import ./letter
+import ./must_exist
 
 pub fn add_routes(edit router: http.Router<Text>) {
   router.query("GET /consultations/:consultation/topics", list)
@@ -48,7 +48,7 @@ fn counted_topics(consultation: Int) -> sql.Rows<Topic> {
 }
 
 fn list(_: Reader, edit tx: Tx, consultation: Int, paging: Paging) -> Page<Topic> {
-  consultations.check_exists(edit tx, consultation)
+  must_exist.consultation(edit tx, consultation)
   tx.page<Topic>(counted_topics(consultation), "id", paging.page())
 }
 

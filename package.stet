@@ -13,5 +13,6 @@ limits src/main.stet
   only src/submissions, src/withdrawals may use src/access.lock_sender
 
   // These read hidden names and change anyone's parts, so they're only for the server's start.
-  only src/rereading may use src/access.public_anonymous_parts, src/access.keep_back, src/access.samples, src/access.merge_paragraphs
+  only src/rereading may use src/access.public_anonymous_parts, src/access.keep_back, src/access.samples
+  only src/rereading may use src/access.move_parts, src/access.copy_tags
   only src/main may use src/rereading.catch_up

@@ -1,13 +1,11 @@
 // Who is calling, and which rows they may reach. A statement can only name a table through one of
-// these functions.
-import backoff
+// these functions. Each gives rows, or else a single statement where rows would allow too much. The
+// only statements that are sent from here are the two locks.
 import error
 import json { Json }
 import sql { Row }
-import system
 import server/db { Tx }
 import server/http { IfSignedIn, SignedIn, Staff }
-import server/marks
 import server/members
 import server/row_ids
 import server/tables
@@ -235,25 +233,15 @@ pub fn take_turn(edit tx: Tx, consultation: Int) -> Turn {
 // One person's writes take turns too, so that a withdrawal can tell whether it's their last.
 pub check Sender { pub readonly id: Text }
 
-// Call this first in a `sender_transaction`. It can't wait for the lock, because the library holds
+pub const sender_busy = "sender_busy"
+
+// Call this first in a `senders.transaction`. It can't wait for the lock, because the library holds
 // the caller's account throughout each of their transactions, and whoever has the lock may be about
 // to remove that account.
 pub fn lock_sender(edit tx: Tx, me: SignedIn<Text>) -> Sender {
   is_locked = tx.one<Bool>("select pg_try_advisory_xact_lock(hashtextextended({me.id}, 0))")
-  if is_locked != some(true) { fail error.new(503, code: "sender_busy") }
+  if is_locked != some(true) { fail error.new(503, code: sender_busy) }
   Sender { id: me.id }
-}
-
-// Runs `f` in a transaction. While its sender is busy, it waits outside one and tries again, for as
-// long as the request has.
-pub fn sender_transaction<R>(f: marks.Change<Tx, R, error.Error>) -> R {
-  backoff.retry(
-    () => db.transaction(f),
-    should_retry: e => e.code == "sender_busy",
-    max_attempts: system.no_limit,
-    first_delay: 10ms,
-    max_delay: 200ms,
-  )
 }
 
 pub fn used_keys(me: Sender) -> sql.Writable<UsedKeys, sql.Everyone> {
@@ -272,21 +260,17 @@ pub fn editable_paragraphs(turn: Turn) -> sql.Writable<Paragraphs, sql.Everyone>
   Paragraphs.rows().restrict_to("consultation_id = {turn.consultation}")
 }
 
-// Removes those of the paragraphs that nobody sends any more, with their tags, and any point that
-// has no others.
-pub fn remove_unsent_paragraphs(edit tx: Tx, turn: Turn, paragraphs: [Int]) {
-  if paragraphs.is_empty() { return }
-  unsent = editable_paragraphs(turn)
+pub fn unsent_paragraphs(turn: Turn) -> sql.Writable<Paragraphs, sql.Everyone> {
+  editable_paragraphs(turn)
     .where("not exists (select 1 from {Parts.rows()} where part.paragraph_id = paragraph.id)")
-  tx.execute("delete from {unsent} where id = any({paragraphs})")
-  remove_empty_points(edit tx, turn)
 }
 
-pub fn remove_empty_points(edit tx: Tx, turn: Turn) {
-  tx.execute("""
+// Anyone's write can empty a point, but only an analyst may change one in any other way.
+pub fn delete_empty_points(turn: Turn) -> sql.Statement {
+  """
     delete from {Points.rows()} where consultation_id = {turn.consultation}
       and not exists (select 1 from {Tags.rows()} where tag.point_id = point.id)
-    """)
+    """
 }
 
 pub fn editable_groups(turn: Turn) -> sql.Writable<Groups, sql.Everyone> {
@@ -360,21 +344,19 @@ pub fn samples(turn: Turn) -> sql.Rows<Sample> {
     """
 }
 
-data Tag is Row { topic_id: Int, point_id: Int? }
+// Makes every copy of one paragraph a copy of another.
+pub fn move_parts(_: Turn, from: Int, into: Int) -> sql.Statement {
+  "update {Parts.rows()} set paragraph_id = {into} where paragraph_id = {from}"
+}
 
-// Removes a paragraph, and gives its senders, tags and points to another. In a topic where both are
-// in points, the other stays in its own.
-pub fn merge_paragraphs(edit tx: Tx, turn: Turn, from: Int, into: Int) {
-  tx.execute("update {Parts.rows()} set paragraph_id = {into} where paragraph_id = {from}")
-  for tag in tx.all<Tag>("select * from {Tags.rows()} where paragraph_id = {from}") {
-    tx.execute("""
-      insert into {Tags.rows()} (consultation_id, topic_id, paragraph_id, point_id)
-      values ({turn.consultation}, {tag.topic_id}, {into}, {tag.point_id})
-      on conflict (topic_id, paragraph_id) do update
-        set point_id = coalesce(tag.point_id, excluded.point_id)
-      """)
-  }
-
-  tx.execute("delete from {editable_paragraphs(turn)} where id = {from}")
-  remove_empty_points(edit tx, turn)
+// Gives one paragraph's tags and points to another. In a topic where both are in points, the other
+// stays in its own.
+pub fn copy_tags(_: Turn, from: Int, into: Int) -> sql.Statement {
+  """
+    insert into {Tags.rows()} (consultation_id, topic_id, paragraph_id, point_id)
+    select consultation_id, topic_id, {into}, point_id from {Tags.rows()} copied
+    where paragraph_id = {from}
+    on conflict (topic_id, paragraph_id) do update
+      set point_id = coalesce(tag.point_id, excluded.point_id)
+    """
 }

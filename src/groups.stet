@@ -59,13 +59,6 @@ pub fn add(edit tx: Tx, turn: Turn) -> Int {
     """))
 }
 
-pub fn remove_if_empty(edit tx: Tx, turn: Turn, groups: [Int]) {
-  tx.execute("""
-    delete from {access.editable_groups(turn)} where id = any({groups}) and not exists (
-      select 1 from {access.memberships(turn.consultation)} m where m.group_id = letter_group.id)
-    """)
-}
-
 data Weighed is Row { id: Int, weight: Size }
 
 // Returns each distinct paragraph once, oldest first.

@@ -9,6 +9,7 @@ import server/row
 import server/row_ids { Id }
 import server/verbs { Verbs }
 import ./access { Analyst, Points, Turn }
+import ./clearing
 import ./labels { Heading }
 import ./must_exist
 import ./paragraphs { profile_of }
@@ -129,5 +130,5 @@ fn move_into(analyst: Analyst, edit tx: Tx, turn: Turn, topic: Int, point: Int, 
     update {tags} set point_id = {point}
     where topic_id = {topic} and paragraph_id = any({paragraphs})
     """)
-  access.remove_empty_points(edit tx, turn)
+  clearing.remove_empty_points(edit tx, turn)
 }

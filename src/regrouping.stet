@@ -5,6 +5,7 @@ import server/db { Tx }
 import server/http { Created }
 import server/verbs { Verbs }
 import ./access { Supervisor, Turn }
+import ./clearing
 import ./groups
 import ./must_exist
 
@@ -40,7 +41,7 @@ fn join(
   turn = access.take_turn(edit tx, consultation)
   responses = responses_in(edit tx, turn, [group] + joining.groups)
   tx.execute(access.pin_responses(supervisor, turn, responses, group))
-  groups.remove_if_empty(edit tx, turn, joining.groups)
+  clearing.remove_empty_groups(edit tx, turn, joining.groups)
   Group { id: group, responses: responses.size }
 }
 

@@ -4,6 +4,7 @@
 // it.
 import server/db { Tx }
 import ./access { PublicPart, Sample, Turn }
+import ./clearing
 import ./paragraphs { Profile }
 import ./publication
 
@@ -55,11 +56,18 @@ fn renew(edit tx: Tx, turn: Turn, sample: Sample) {
     tx.one<Int>("select id from {rows} where fingerprint = {fingerprint} and id <> {sample.id}")
 
   if twin is some(into) {
-    access.merge_paragraphs(edit tx, turn, sample.id, into)
+    merge_paragraphs(edit tx, turn, sample.id, into)
   } else {
     tx.execute("""
       update {rows} set fingerprint = {fingerprint}, weight = {weight}, words = {words}::text[]
       where id = {sample.id}
       """)
   }
+}
+
+// Removes a paragraph, and gives its senders, tags and points to another.
+fn merge_paragraphs(edit tx: Tx, turn: Turn, from: Int, into: Int) {
+  tx.execute(access.move_parts(turn, from, into))
+  tx.execute(access.copy_tags(turn, from, into))
+  clearing.remove_unsent_paragraphs(edit tx, turn, [from])
 }

@@ -8,12 +8,14 @@ import server/http { SignedIn }
 import server/row
 import server/verbs { Verbs }
 import ./access { Membership, Parts, Sender, Turn }
+import ./clearing
 import ./groups
 import ./labels { Name }
 import ./letter
 import ./paragraphs { Profile }
 import ./publication { Publication }
 import ./retries
+import ./senders
 import ./text_forms
 
 const max_letter_bytes = 100_000
@@ -63,7 +65,7 @@ fn receive(
   header: retries.KeyHeader,
   body: http.Later<Submission>,
 ) -> http.Response {
-  access.sender_transaction(tx => {
+  senders.transaction(tx => {
     sender = access.lock_sender(edit tx, me)
     if header.idempotency_key is some(key) { retries.use_key(edit tx, sender, key) }
     submit(edit tx, sender, consultation, body.read())
@@ -146,7 +148,7 @@ fn submit(edit tx: Tx, sender: Sender, consultation: Int, sent: Submission) -> h
   }))
 
   // This comes after the new parts, so that a paragraph that's in both letters stays the same one.
-  access.remove_unsent_paragraphs(edit tx, turn, replaced)
-  groups.remove_if_empty(edit tx, turn, place.left)
+  clearing.remove_unsent_paragraphs(edit tx, turn, replaced)
+  clearing.remove_empty_groups(edit tx, turn, place.left)
   http.json(if earlier is none { 201 } else { 200 }, json.object().put("id", id).finish())
 }

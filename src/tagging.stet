@@ -9,6 +9,7 @@ import server/owned
 import server/row_ids { Id }
 import server/verbs { Verbs }
 import ./access { Analyst, Topics }
+import ./clearing
 import ./labels { Name }
 import ./letter
 import ./must_exist
@@ -118,5 +119,5 @@ fn untag(analyst: Analyst, edit tx: Tx, consultation: Int, topic: Int, paragraph
   turn = access.take_turn(edit tx, consultation)
   tags = access.editable_tags(analyst, turn)
   tx.must_change("delete from {tags} where topic_id = {topic} and paragraph_id = {paragraph}")
-  access.remove_empty_points(edit tx, turn)
+  clearing.remove_empty_points(edit tx, turn)
 }

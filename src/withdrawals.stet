@@ -6,19 +6,20 @@ import server/http { SignedIn }
 import server/members
 import server/verbs { Verbs }
 import ./access { Sender }
+import ./clearing
 import ./database
-import ./groups
+import ./senders
 
 // No idempotency key is kept, since it would record who had withdrawn.
 pub fn add_routes(edit router: http.Router<Text>) {
   router.write(
     "DELETE /consultations/:consultation/response",
     (me: SignedIn<Text>, consultation: Int) => {
-      access.sender_transaction(tx => withdraw(me, edit tx, consultation))
+      senders.transaction(tx => withdraw(me, edit tx, consultation))
     },
   )
   router.write("DELETE /account", (me: SignedIn<Text>) => {
-    access.sender_transaction(tx => leave(me, edit tx))
+    senders.transaction(tx => leave(me, edit tx))
   })
 }
 
@@ -78,6 +79,6 @@ fn erase_response(edit tx: Tx, sender: Sender, consultation: Int) {
   (response, parts) = (access.editable_response(turn, sender), access.editable_parts(turn, sender))
   sent = tx.execute_all<Int>("delete from {parts} where true returning paragraph_id")
   group = error.found(tx.execute_one<Int>("delete from {response} where true returning group_id"))
-  access.remove_unsent_paragraphs(edit tx, turn, sent)
-  groups.remove_if_empty(edit tx, turn, [group])
+  clearing.remove_unsent_paragraphs(edit tx, turn, sent)
+  clearing.remove_empty_groups(edit tx, turn, [group])
 }

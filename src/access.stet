@@ -110,6 +110,13 @@ pub fn paragraphs(_: Analyst, consultation: Int) -> sql.Rows<Paragraphs> {
   Paragraphs.rows().where("consultation_id = {consultation}").read_only()
 }
 
+// All that grouping has to know about a paragraph.
+pub data Weighed is Row { id: Int, weight: Size }
+
+pub fn weights(turn: Turn) -> sql.Rows<Weighed> {
+  "select id, weight from {Paragraphs.rows()} where consultation_id = {turn.consultation}"
+}
+
 pub fn own_responses(me: SignedIn<Text>) -> sql.Rows<Responses> {
   Responses.rows().where("member_id = {me.id}").read_only()
 }
@@ -128,14 +135,31 @@ pub fn memberships(consultation: Int) -> sql.Rows<Membership> {
     """
 }
 
+// Every part, beside its response. This has hidden names and words, so each use of it below keeps
+// just the rows and columns that its reader may have.
+data SentPart is Row {
+  consultation_id: Int,
+  wording: Wording,
+  is_public: Bool,
+  publication: Publication,
+  name: Text,
+}
+
+fn sent_parts() -> sql.Rows<SentPart> {
+  """
+    select consultation_id, response_id, group_id, position, paragraph_id, text, is_public,
+      publication, name
+    from {Parts.rows()} join {Responses.rows()} on response.id = part.response_id
+    """
+}
+
 // Where each paragraph was sent. A response may have the same one twice.
 pub data Sending is Row { response_id: Int, group_id: Int, position: Int, paragraph_id: Int }
 
 pub fn sendings(consultation: Int) -> sql.Rows<Sending> {
   """
     select response_id, group_id, position, paragraph_id
-    from {Parts.rows()} join {Responses.rows()} on response.id = part.response_id
-    where consultation_id = {consultation}
+    from {sent_parts()} sent where consultation_id = {consultation}
     """
 }
 
@@ -174,8 +198,7 @@ pub data Wording is Row { sending: Sending, text: Text }
 pub fn wordings(_: Analyst, consultation: Int) -> sql.Rows<Wording> {
   """
     select response_id, group_id, position, paragraph_id, text
-    from {Parts.rows()} join {Responses.rows()} on response.id = part.response_id
-    where consultation_id = {consultation}
+    from {sent_parts()} sent where consultation_id = {consultation}
     """
 }
 
@@ -187,7 +210,7 @@ pub fn quotable_wordings(reader: Reader, consultation: Int) -> sql.Rows<Quotable
   """
     select response_id, group_id, position, paragraph_id, text,
       case when publication = 'named' then name end as name
-    from {Parts.rows()} join {Responses.rows()} on response.id = part.response_id
+    from {sent_parts()} sent
     where consultation_id = {consultation} and (is_public or {reads_all(reader)})
     """
 }
@@ -198,9 +221,8 @@ pub fn visible_points(reader: Reader, consultation: Int) -> sql.Rows<Points> {
   Points.rows()
     .where("""
       consultation_id = {consultation} and ({reads_all(reader)} or exists (
-        select 1 from {Tags.rows()} join {Parts.rows()} on part.paragraph_id = tag.paragraph_id
-          join {Responses.rows()} on response.id = part.response_id
-        where tag.point_id = point.id and response.publication in ('named', 'anonymous')))
+        select 1 from {Tags.rows()} join {sent_parts()} sent on sent.paragraph_id = tag.paragraph_id
+        where tag.point_id = point.id and sent.publication in ('named', 'anonymous')))
       """)
     .read_only()
 }
@@ -320,7 +342,7 @@ pub data PublicPart is Row { response_id: Int, position: Int, name: Text, text: 
 pub fn public_anonymous_parts(turn: Turn) -> sql.Rows<PublicPart> {
   """
     select response_id, position, name, text
-    from {Parts.rows()} join {Responses.rows()} on response.id = part.response_id
+    from {sent_parts()} sent
     where consultation_id = {turn.consultation} and publication = 'anonymous' and is_public
     """
 }
@@ -340,7 +362,7 @@ pub fn samples(turn: Turn) -> sql.Rows<Sample> {
     select id, (
       select text from {Parts.rows()} where paragraph_id = paragraph.id
       order by response_id, position limit 1) as text
-    from {editable_paragraphs(turn)}
+    from {Paragraphs.rows()} where consultation_id = {turn.consultation}
     """
 }
 

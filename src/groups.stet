@@ -3,7 +3,7 @@
 import sql { Row }
 import server/db { Tx }
 import server/row
-import ./access { Membership, Turn }
+import ./access { Membership, Turn, Weighed }
 import ./grouping { Candidate, Comparison, Extent }
 
 // A paragraph, and which of a group's responses have it.
@@ -59,13 +59,9 @@ pub fn add(edit tx: Tx, turn: Turn) -> Int {
     """))
 }
 
-data Weighed is Row { id: Int, weight: Size }
-
 // Returns each distinct paragraph once, oldest first.
 fn weigh(edit tx: Tx, turn: Turn, paragraphs: [Int]) -> List<Weighed> {
-  tx.all<Weighed>(
-    "select * from {access.editable_paragraphs(turn)} where id = any({paragraphs}) order by id"
-  )
+  tx.all<Weighed>("select * from {access.weights(turn)} where id = any({paragraphs}) order by id")
 }
 
 fn extent_of(text: [Weighed]) -> Extent {
@@ -118,7 +114,7 @@ fn candidates(edit tx: Tx, turn: Turn, letter: [Weighed], own_response: Int?) ->
       count(*) filter (where paragraph.id = any({ids})) as common_paragraphs,
       coalesce(sum(weight) filter (where paragraph.id = any({ids})), 0) as common_weight
     from {tallies(turn.consultation, near)} tally
-    join {access.editable_paragraphs(turn)} on paragraph.id = tally.paragraph_id
+    join {access.weights(turn)} paragraph on paragraph.id = tally.paragraph_id
     cross join unnest(
       case when cardinality(responses) > 1 then array_append(responses, null) else responses end
     ) response_id

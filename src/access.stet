@@ -126,11 +126,11 @@ pub fn own_parts(me: SignedIn<Text>) -> sql.Rows<Parts> {
 }
 
 // Which group each response is in. It says nothing of the sender.
-pub data Membership is Row { response_id: Int, group_id: Int, is_pinned: Bool }
+pub data Membership is Row { response_id: Int, group_id: Int, is_placed: Bool }
 
 pub fn memberships(consultation: Int) -> sql.Rows<Membership> {
   """
-    select id as response_id, group_id, is_pinned from {Responses.rows()}
+    select id as response_id, group_id, is_pinned as is_placed from {Responses.rows()}
     where consultation_id = {consultation}
     """
 }
@@ -308,7 +308,7 @@ pub fn merge_groups(turn: Turn, from: [Int], into: Int) -> sql.Statement {
 }
 
 // Puts responses in a group by a supervisor's choice. This can't change what anyone sent either.
-pub fn pin_responses(_: Supervisor, turn: Turn, responses: [Int], group: Int) -> sql.Statement {
+pub fn place_responses(_: Supervisor, turn: Turn, responses: [Int], group: Int) -> sql.Statement {
   """
     update {Responses.rows()} set group_id = {group}, is_pinned = true
     where consultation_id = {turn.consultation} and id = any({responses})

@@ -25,8 +25,8 @@ pub Migrations is db.Schema {
     idempotency_sql.create_table,
 
     // A paragraph has no text of its own. Each response keeps its sender's exact copy, as a part,
-    // so nobody's response depends on another's, or on its group. A response is pinned once a
-    // supervisor has chosen its group.
+    // so nobody's response depends on another's, or on its group. `is_pinned` says that a
+    // supervisor placed it, and the code reads it as `is_placed`.
     db.step(
       "create_response",
       """

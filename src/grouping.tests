@@ -24,36 +24,36 @@ test "short paragraphs only match as a whole letter" {
 }
 
 fn shared_text(group: Int, comparison: Comparison) -> Candidate {
-  Candidate { group, comparison, is_response: false, is_loose: false }
+  Candidate { group, comparison, is_response: false, is_lone: false }
 }
 
-fn response(group: Int, comparison: Comparison, is_loose: Bool = false) -> Candidate {
-  Candidate { group, comparison, is_response: true, is_loose }
+fn response(group: Int, comparison: Comparison, is_lone: Bool = false) -> Candidate {
+  Candidate { group, comparison, is_response: true, is_lone }
 }
 
-test "a letter joins the closest group, and brings loose ones that are alike" {
+test "a letter joins the closest group, and brings lone ones that are alike" {
   letter: List<(Int, Size)> = [(1, 100), (2, 100)]
   candidates = [
     shared_text(1, compare(letter, [(1, 100)])),
-    response(2, compare(letter, letter + [(3, 500)]), is_loose: true),
-    response(3, compare(letter, letter), is_loose: true),
+    response(2, compare(letter, letter + [(3, 500)]), is_lone: true),
+    response(3, compare(letter, letter), is_lone: true),
     shared_text(4, compare(letter, letter)),
-    response(5, compare(letter, [(4, 100)]), is_loose: true),
+    response(5, compare(letter, [(4, 100)]), is_lone: true),
   ]
 
-  expect place(candidates) == Placement { group: 3, absorbed: [2] }
-  expect place(candidates[4..]) == Placement { group: none, absorbed: [] }
+  expect choose(candidates) == Choice { group: 3, absorbed: [2] }
+  expect choose(candidates[4..]) == Choice { group: none, absorbed: [] }
 }
 
 test "the same response comes before the same shared text, and then the oldest group does" {
   same = compare([(1, 100)], [(1, 100)])
-  expect place([shared_text(1, same), response(3, same), response(2, same)]).group == 2
-  expect place([shared_text(3, same), shared_text(1, same)]).group == 1
+  expect choose([shared_text(1, same), response(3, same), response(2, same)]).group == 2
+  expect choose([shared_text(3, same), shared_text(1, same)]).group == 1
 }
 
 test "a replacement stays if it's the same, or is alike and was placed by a supervisor" {
-  expect keeps_group(compare([(1, 50)], [(1, 50)]), is_pinned: false)
-  expect not keeps_group(compare([(1, 50), (2, 50)], [(1, 50)]), is_pinned: false)
-  expect keeps_group(compare([(1, 50), (2, 50)], [(1, 50)]), is_pinned: true)
-  expect not keeps_group(compare([(2, 50)], [(1, 50)]), is_pinned: true)
+  expect keeps_group(compare([(1, 50)], [(1, 50)]), is_placed: false)
+  expect not keeps_group(compare([(1, 50), (2, 50)], [(1, 50)]), is_placed: false)
+  expect keeps_group(compare([(1, 50), (2, 50)], [(1, 50)]), is_placed: true)
+  expect not keeps_group(compare([(2, 50)], [(1, 50)]), is_placed: true)
 }

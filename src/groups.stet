@@ -1,3 +1,5 @@
+// Putting a letter in a group. This finds and measures the candidates, and grouping.stet chooses.
+//
 // Every response is in one group, and a group of several is a campaign. A group stores no text. Its
 // shared text is worked out from its responses, so it can't be stale or outlast its senders.
 import sql { Row }
@@ -6,50 +8,32 @@ import server/row
 import ./access { Membership, Turn, Weighed }
 import ./grouping { Candidate, Comparison, Extent }
 
-// A paragraph, and which of a group's responses have it.
-pub data Tally is Row {
-  group_id: Int,
-  paragraph_id: Int,
-  responses: List<Int>,
-  senders: Int,
-  mean_position: F64,
-}
-
-pub fn tallies(consultation: Int, groups: [Int]) -> sql.Rows<Tally> {
-  """
-    select group_id, paragraph_id, array_agg(distinct response_id) as responses,
-      count(distinct response_id) as senders, avg(position)::float8 as mean_position
-    from {access.sendings(consultation)} where group_id = any({groups})
-    group by group_id, paragraph_id
-    """
-}
-
-// `left` has the groups that a submission may have emptied.
-pub data Place { group: Int, is_pinned: Bool, left: List<Int> }
+// `vacated` has the groups that a response is leaving, which may be empty once the letter is saved.
+pub data Assignment { group: Int, is_placed: Bool, vacated: List<Int> }
 
 // Finds or makes the group for a letter that has these paragraphs. If it replaces an `earlier` one,
 // which had the paragraphs `replaced`, delete that one's parts first, or it would match itself.
-pub fn find_place(
+pub fn assign(
   edit tx: Tx,
   turn: Turn,
   paragraphs: [Int],
   earlier: Membership?,
   replaced: [Int],
-) -> Place {
+) -> Assignment {
   letter = weigh(edit tx, turn, paragraphs)
-  var left = List<Int>()
+  var vacated = List<Int>()
   if earlier is some(before) {
-    if grouping.keeps_group(compare(letter, weigh(edit tx, turn, replaced)), before.is_pinned) {
-      return Place { group: before.group_id, is_pinned: before.is_pinned, left }
+    if grouping.keeps_group(compare(letter, weigh(edit tx, turn, replaced)), before.is_placed) {
+      return Assignment { group: before.group_id, is_placed: before.is_placed, vacated }
     }
 
-    left.push(before.group_id)
+    vacated.push(before.group_id)
   }
 
-  placement = grouping.place(candidates(edit tx, turn, letter, earlier?.response_id))
-  group = placement.group else add(edit tx, turn)
-  tx.execute(access.merge_groups(turn, placement.absorbed, group))
-  Place { group, is_pinned: false, left: left + placement.absorbed }
+  choice = grouping.choose(candidates(edit tx, turn, letter, earlier?.response_id))
+  group = choice.group else add(edit tx, turn)
+  tx.execute(access.merge_groups(turn, choice.absorbed, group))
+  Assignment { group, is_placed: false, vacated: vacated + choice.absorbed }
 }
 
 pub fn add(edit tx: Tx, turn: Turn) -> Int {
@@ -74,15 +58,39 @@ fn compare(letter: [Weighed], other: [Weighed]) -> Comparison {
   Comparison { letter: extent_of(letter), other: extent_of(other), common: extent_of(common) }
 }
 
-// A text that's like the letter has one of these. If the letter has only short paragraphs, such a
-// text has them all, and the newest is likely to be the rarest.
-fn clues(letter: [Weighed]) -> List<Int> {
-  telling = letter.filter(paragraph => paragraph.weight > 0)
-  (if telling.is_empty() { letter.last_items(1) } else { telling[..] }).map(
-    paragraph => paragraph.id
-  )
+// Compares the letter with the shared text and the responses of each group that may be like it.
+fn candidates(edit tx: Tx, turn: Turn, letter: [Weighed], own_response: Int?) -> List<Candidate> {
+  near = tx.all<Int>("""
+    select distinct group_id from {access.sendings(turn.consultation)}
+    where paragraph_id = any({paragraphs_to_look_for(letter)})
+    """)
+  lone = Set.of(tx.all<Int>("""
+    select group_id from {access.memberships(turn.consultation)}
+    where group_id = any({near}) and response_id is distinct from {own_response}
+    group by group_id having count(*) = 1 and not bool_or(is_placed)
+    """))
+
+  extent = extent_of(letter)
+  overlaps(edit tx, turn, letter, near).map(overlap => Candidate {
+    group: overlap.group_id,
+    is_response: overlap.is_response,
+    is_lone: lone.has(overlap.group_id),
+    comparison: Comparison {
+      letter: extent,
+      other: Extent { paragraphs: overlap.paragraphs, weight: overlap.weight },
+      common: Extent { paragraphs: overlap.common_paragraphs, weight: overlap.common_weight },
+    },
+  })
 }
 
+// Any text that's like the letter has at least one of these. If the letter has only short
+// paragraphs, such a text has them all, and the newest is likely to be the rarest.
+fn paragraphs_to_look_for(letter: [Weighed]) -> List<Int> {
+  long = letter.filter(paragraph => paragraph.weight > 0)
+  (if long.is_empty() { letter.last_items(1) } else { long[..] }).map(paragraph => paragraph.id)
+}
+
+// The size of a group's shared text or of one of its responses, and of what the letter has too.
 data Overlap is Row {
   group_id: Int,
   is_response: Bool,
@@ -92,44 +100,28 @@ data Overlap is Row {
   common_weight: Size,
 }
 
-// Compares the letter with the shared text and the responses of each group that may be like it.
-// Responses that measure the same are one candidate.
-fn candidates(edit tx: Tx, turn: Turn, letter: [Weighed], own_response: Int?) -> List<Candidate> {
-  near = tx.all<Int>("""
-    select distinct group_id from {access.sendings(turn.consultation)}
-    where paragraph_id = any({clues(letter)})
-    """)
-  loose = Set.of(tx.all<Int>("""
-    select group_id from {access.memberships(turn.consultation)}
-    where group_id = any({near}) and response_id is distinct from {own_response}
-    group by group_id having count(*) = 1 and not bool_or(is_pinned)
-    """))
+const overlap_sizes: Sql = """
+  count(*) as paragraphs, sum(weight) as weight,
+  count(*) filter (where is_common) as common_paragraphs,
+  coalesce(sum(weight) filter (where is_common), 0) as common_weight
+  """
 
+// Measures each group's shared text, and then each of its responses. Responses that measure the
+// same are one row. It's one statement so that a large campaign's parts are only read once.
+fn overlaps(edit tx: Tx, turn: Turn, letter: [Weighed], groups: [Int]) -> List<Overlap> {
   ids = letter.map(paragraph => paragraph.id)
-
-  // A null in place of a response stands for its group's shared text.
-  overlaps = tx.all<Overlap>("""
-    select distinct group_id, response_id is not null as is_response,
-      count(*) as paragraphs, sum(weight) as weight,
-      count(*) filter (where paragraph.id = any({ids})) as common_paragraphs,
-      coalesce(sum(weight) filter (where paragraph.id = any({ids})), 0) as common_weight
-    from {tallies(turn.consultation, near)} tally
-    join {access.weights(turn)} paragraph on paragraph.id = tally.paragraph_id
-    cross join unnest(
-      case when cardinality(responses) > 1 then array_append(responses, null) else responses end
-    ) response_id
-    group by group_id, response_id
+  tx.all<Overlap>("""
+    with group_paragraph as (
+      select group_id, responses, weight, paragraph_id = any({ids}) as is_common
+      from (
+        select group_id, paragraph_id, array_agg(distinct response_id) as responses
+        from {access.sendings(turn.consultation)} where group_id = any({groups})
+        group by group_id, paragraph_id) sent
+      join {access.weights(turn)} paragraph on paragraph.id = sent.paragraph_id)
+    select group_id, false as is_response, {overlap_sizes}
+    from group_paragraph where cardinality(responses) > 1 group by group_id
+    union
+    select group_id, true as is_response, {overlap_sizes}
+    from group_paragraph cross join unnest(responses) response_id group by group_id, response_id
     """)
-
-  extent = extent_of(letter)
-  overlaps.map(overlap => Candidate {
-    group: overlap.group_id,
-    is_response: overlap.is_response,
-    is_loose: loose.has(overlap.group_id),
-    comparison: Comparison {
-      letter: extent,
-      other: Extent { paragraphs: overlap.paragraphs, weight: overlap.weight },
-      common: Extent { paragraphs: overlap.common_paragraphs, weight: overlap.common_weight },
-    },
-  })
 }

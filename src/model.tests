@@ -79,7 +79,7 @@ data Entry {
   is_pasted: Bool,
   choice: Choice,
   group: Int,
-  is_pinned: Bool,
+  is_placed: Bool,
 }
 
 // Each person spaces their words in their own way, and puts their last three paragraphs in
@@ -161,7 +161,7 @@ fn Model.submit(edit self, person: Person, paragraphs: List<Text>, sent: Sent) {
   if at < @entries.size {
     before = @entries.remove(at)
     if are_same(paragraphs, before.paragraphs)
-        or (before.is_pinned and are_alike(paragraphs, before.paragraphs)) {
+        or (before.is_placed and are_alike(paragraphs, before.paragraphs)) {
       return @entries.insert(at, Entry { ..before, paragraphs, is_pasted, choice })
     }
   }
@@ -175,15 +175,15 @@ fn Model.submit(edit self, person: Person, paragraphs: List<Text>, sent: Sent) {
     (-weight(shared), -shared.size, text.size, group)
   })
 
-  loose = alike
+  lone = alike
     .map(((group, _)) => group)
-    .filter(group => @members(group) is [only] and not only.is_pinned)
+    .filter(group => @members(group) is [only] and not only.is_placed)
   group = same.min() else closest.map(((group, _)) => group) else @new_group()
   for edit entry in @entries {
-    if loose.has(entry.group) { entry.group = group }
+    if lone.has(entry.group) { entry.group = group }
   }
 
-  @entries.insert(at, Entry { person, paragraphs, is_pasted, choice, group, is_pinned: false })
+  @entries.insert(at, Entry { person, paragraphs, is_pasted, choice, group, is_placed: false })
 }
 
 fn Model.withdraw(edit self, person: Person) { @entries.retain(e => e.person != person) }
@@ -225,7 +225,7 @@ fn Model.join(edit self, into: Int, from: Int) -> Bool {
   if into == from { return false }
   for edit entry in @entries {
     if entry.group == from { entry.group = into }
-    if entry.group == into { entry.is_pinned = true }
+    if entry.group == into { entry.is_placed = true }
   }
 
   true
@@ -235,7 +235,7 @@ fn Model.divide(edit self, group: Int, moving: [Person]) -> Bool {
   if moving.is_empty() or moving.size == @members(group).size { return false }
   new_group = @new_group()
   for edit entry in @entries {
-    if entry.group == group { entry.is_pinned = true }
+    if entry.group == group { entry.is_placed = true }
     if moving.has(entry.person) { entry.group = new_group }
   }
 
@@ -345,7 +345,7 @@ fn World.take_step(edit self, consultation: Consultation, step: Step) {
       model.submit(person, paragraphs, sent)
       text = model.entry(person)?.text() else panic("it was just submitted")
       body = submission(person.full_name, text, sent.choice.name)
-      placed = model.entries.filter(e => e.is_pinned and e.person != person)
+      placed = model.entries.filter(e => e.is_placed and e.person != person)
       their_groups = placed.map(e => site.group_of(e.person))
       reply = @clients[person].put("{site.path}/response", body)
       expect reply.status() == if is_first { 201 } else { 200 }

@@ -7,7 +7,6 @@ import server/http
 import server/owned
 import server/verbs { Verbs }
 import ./access { Analyst, Received }
-import ./groups
 import ./letter
 import ./must_exist
 import ./publication { Publication }
@@ -47,9 +46,13 @@ fn show_shared_text(
   rows: sql.Rows<SharedParagraph> = """
     select paragraph_id as paragraph, senders, mean_position, (
       select text from {access.wordings(analyst, consultation)} wording
-      where wording.paragraph_id = tally.paragraph_id and wording.group_id = tally.group_id
+      where wording.paragraph_id = tally.paragraph_id and wording.group_id = {group}
       order by response_id, position limit 1) as text
-    from {groups.tallies(consultation, [group])} tally where senders > 1
+    from (
+      select paragraph_id, count(distinct response_id) as senders,
+        avg(position)::float8 as mean_position
+      from {access.sendings(consultation)} where group_id = {group} group by paragraph_id) tally
+    where senders > 1
     """
   var page = tx.page<SharedParagraph>(rows, "mean_position, paragraph", paging.page())
   for edit item in page.items { item.text = letter.quoted(item.text) }

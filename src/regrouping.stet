@@ -40,7 +40,7 @@ fn join(
 
   turn = access.take_turn(edit tx, consultation)
   responses = responses_in(edit tx, turn, [group] + joining.groups)
-  tx.execute(access.pin_responses(supervisor, turn, responses, group))
+  tx.execute(access.place_responses(supervisor, turn, responses, group))
   clearing.remove_empty_groups(edit tx, turn, joining.groups)
   Group { id: group, responses: responses.size }
 }
@@ -77,7 +77,7 @@ fn divide(
   }
 
   new_group = groups.add(edit tx, turn)
-  tx.execute(access.pin_responses(supervisor, turn, moving, new_group))
-  tx.execute(access.pin_responses(supervisor, turn, staying, group))
+  tx.execute(access.place_responses(supervisor, turn, moving, new_group))
+  tx.execute(access.place_responses(supervisor, turn, staying, group))
   Created(Group { id: new_group, responses: moving.size })
 }

@@ -124,16 +124,17 @@ fn submit(edit tx: Tx, sender: Sender, consultation: Int, sent: Submission) -> h
 
   turn = access.take_turn(edit tx, consultation)
   (response, parts) = (access.editable_response(turn, sender), access.editable_parts(turn, sender))
-  earlier = tx.one<Membership>("select id as response_id, group_id, is_pinned from {response}")
+  earlier =
+    tx.one<Membership>("select id as response_id, group_id, is_pinned as is_placed from {response}")
   replaced = tx.execute_all<Int>("delete from {parts} where true returning paragraph_id")
   paragraph_ids = paragraphs.add(edit tx, turn, drafts.map(draft => draft.profile))
-  place = groups.find_place(edit tx, turn, paragraph_ids, earlier, replaced)
+  assigned = groups.assign(edit tx, turn, paragraph_ids, earlier, replaced)
 
   id = row.required(tx.execute_one<Int>("""
     insert into {response}
       (consultation_id, member_id, name, publication, digest, group_id, is_pinned)
-    values ({consultation}, {sender.id}, {sent.name}, {sent.publication}, {digest}, {place.group},
-      {place.is_pinned})
+    values ({consultation}, {sender.id}, {sent.name}, {sent.publication}, {digest},
+      {assigned.group}, {assigned.is_placed})
     on conflict (member_id, consultation_id) do update set name = excluded.name,
       publication = excluded.publication, digest = excluded.digest, submitted_at = now(),
       group_id = excluded.group_id, is_pinned = excluded.is_pinned
@@ -149,6 +150,6 @@ fn submit(edit tx: Tx, sender: Sender, consultation: Int, sent: Submission) -> h
 
   // This comes after the new parts, so that a paragraph that's in both letters stays the same one.
   clearing.remove_unsent_paragraphs(edit tx, turn, replaced)
-  clearing.remove_empty_groups(edit tx, turn, place.left)
+  clearing.remove_empty_groups(edit tx, turn, assigned.vacated)
   http.json(if earlier is none { 201 } else { 200 }, json.object().put("id", id).finish())
 }

@@ -9,36 +9,43 @@ part proofs/signatures
 import unicode
 import ./text_forms { as_counted, bare_words, kind_of, normalized }
 
-// What each search looks for, to find one name.
-pub type Sought { spellings: List<Text>, letters: List<Text>, stems: List<Text> }
+// What the searches look for, to find one name.
+pub type Sought { pieces: List<Piece>, stems: List<Text> }
+
+// The whole name or one of its words, for the search by spelling and the search by letters.
+data Piece { spelling: Text, letters: Text }
 
 pub fn Sought.of(name: Str) -> Sought {
   claim every part: Str {
-    result.spellings.any(each => has_name(normalized(part), each))
+    result.pieces.any(piece => has_name(normalized(part), piece.spelling))
       == is_found_by_spelling(name, part)
   }
 
   claim every part: Str {
-    result.letters.any(each => has_letters(bare_words(normalized(part)), each))
+    result.pieces.any(piece => has_letters(bare_words(normalized(part)), piece.letters))
       == is_found_by_letters(name, part)
   }
 
   claim every part: Str {
-    result.stems.any(each => bare_text(part).contains(each)) == is_found_by_stem(name, part)
+    result.stems.any(stem => bare_text(part).contains(stem)) == is_found_by_stem(name, part)
   }
 
-  spellings = name_and_words(name).map(sought => normalized(sought))
-  letters = spellings.map(spelling => bare_words(spelling).join(""))
-  stems = words_of(name).filter(word => is_stem(word)).map(word => bare_text(word))
-  Sought { spellings, letters, stems }
+  pieces = name_and_words(name).map(sought => {
+    spelling = normalized(sought)
+    Piece { letters: bare_words(spelling).join(""), spelling }
+  })
+
+  Sought {
+    pieces,
+    stems: words_of(name).filter(word => is_stem(word)).map(word => bare_text(word)),
+  }
 }
 
 pub inline fn Sought.is_in(self, part: Str) -> Bool {
   text = normalized(part)
   words = bare_words(text)
   bare = words.join(" ")
-  @letters.any(letters => has_letters(words, letters))
-    or @spellings.any(spelling => has_spelling(text, spelling))
+  @pieces.any(piece => has_spelling(text, piece.spelling) or has_letters(words, piece.letters))
     or @stems.any(stem => bare.contains(stem))
 }
 

@@ -1,5 +1,7 @@
 import json
+import sql
 import server/scenarios
+import ./old_builds { Letter, stored_topic, with_upgrade }
 import ./scene {
   add_point, add_staff, add_topic, logged_in, own_response, respondent, signed_up, submission,
   with_consultation,
@@ -85,5 +87,21 @@ test "a topic's name can't be invisible" {
     al = add_staff("al", "analyst")
     expect add_topic(al, "\u{200b}").status() == 400
     expect add_topic(al, "Ann\u{200b}").status() == 201
+  })
+}
+
+test "stored invisible names can still be read" {
+  letter = Letter { name: "\u{200b}", parts: ["Far."] }
+  more: List<Sql> = ["update consultation set title = chr(8203)", stored_topic("\u{200b}")]
+  with_upgrade(:before_reread_for_endings_and_footnotes, [letter], more, () => {
+    admin = logged_in("admin")
+    for (path, field) in [
+      ("", "items.0.title"),
+      ("/1/responses/1", "name"),
+      ("/1/topics", "items.0.name"),
+      ("/1/topics/1", "arguments.items.0.named.items.0"),
+    ] {
+      expect admin.get("/consultations{path}").text_at(field) == "\u{200b}"
+    }
   })
 }

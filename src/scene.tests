@@ -7,9 +7,12 @@ import server/test_db
 import ./database
 import ./main
 
-pub fn with_server(scene: fn()) {
+pub fn with_server(scene: fn()) { with_database(database.Migrations.steps, [], scene) }
+
+// The server starts on a database that has had these migrations, and then these inserts.
+pub fn with_database(migrations: [db.Step], inserts: [Sql], scene: fn()) {
   settings: [Str] = ["ADMIN_EMAIL=admin@example.com", "ADMIN_PASSWORD=a long password"]
-  test_db.run(main.main, database.Migrations.steps, settings: settings, scene)
+  test_db.run(main.main, migrations, settings: settings, inserts: inserts, scene)
 }
 
 pub fn login_of(name: Str) -> Text {

@@ -1,8 +1,10 @@
 import server/access_test { Customer }
 import server/scenarios
 import server/test_db
+import ./samples { letter_of }
 import ./scene {
-  add_staff, add_topic, letter_of, logged_in, own_response, respondent, tag_path, with_consultation,
+  add_staff, add_topic, listed, logged_in, new_point, own_response, respondent, tag_path,
+  with_consultation,
 }
 
 with scenarios
@@ -21,15 +23,15 @@ fn set_up_respondent(name: Str) -> Customer {
 
   // Their paragraph is a point in a second topic.
   points = "/consultations/1/topics/{add_topic(analyst, "Points {id}").int_at("id")}/points"
-  point = analyst.post(points, scene.new_point("Point {id}", [paragraph])).int_at("id")
+  point = analyst.post(points, new_point("Point {id}", [paragraph])).int_at("id")
   expect analyst.post("{points}/{point}/paragraphs", "\{\"paragraphs\":[{paragraph}]}").status()
     == 204
   expect analyst.get("{points}/{point}/supporters").status() == 200
-  expect scene.listed(analyst, "point={point}") == [paragraph]
+  expect listed(analyst, "point={point}") == [paragraph]
 
   // This is the form letter. A search from their own words would bring the other respondent's into
   // this set-up, since staff see both.
-  expect scene.listed(analyst, "like=2") == []
+  expect listed(analyst, "like=2") == []
 
   // The test can't make up a working division or join, so show it one of each.
   _ = respondent("neighbor{id}", letter_of("a"))

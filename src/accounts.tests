@@ -1,5 +1,5 @@
 import server/scenarios { anonymous, as_user }
-import ./scene { add_staff, logged_in, login_of, give_role, signed_up, with_server }
+import ./scene { add_staff, give_role, logged_in, login_of, signed_up, with_server }
 
 with scenarios
 

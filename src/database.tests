@@ -3,7 +3,9 @@ import sql
 import server/db { Db }
 import server/scenarios
 import server/test_db
-import ./scene { own_response, respondent, submission, with_consultation }
+import ./scene {
+  add_point, add_topic, logged_in, own_response, respondent, submission, with_consultation,
+}
 
 with scenarios
 
@@ -93,9 +95,9 @@ test "the database refuses marks that disagree with the sender's choice" {
 test "the database refuses an empty point, or one with another topic's tag" {
   with_consultation(() => {
     _ = respondent("ann", "One.")
-    admin = scene.logged_in("admin")
-    for name in ["Hours", "Books"] { expect scene.add_topic(admin, name).status() == 201 }
-    expect scene.add_point(admin, "A number.", [1]).status() == 201
+    admin = logged_in("admin")
+    for name in ["Hours", "Books"] { expect add_topic(admin, name).status() == 201 }
+    expect add_point(admin, "A number.", [1]).status() == 201
     expect breaks("point_has_paragraph", "delete from tag")
     expect breaks("point_has_paragraph", "update tag set point_id = null")
     expect breaks("point_is_in_topic", "update tag set topic_id = 2")

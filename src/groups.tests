@@ -1,8 +1,8 @@
 import tasks
 import server/scenarios { TestClient }
+import ./samples { form, last_bus, letter_of, snow }
 import ./scene {
-  form, grouped, last_bus, snow, letter_of, logged_in, own_response, respondent, signed_up,
-  submission, with_consultation,
+  count_of, grouped, logged_in, own_response, respondent, signed_up, submission, with_consultation,
 }
 
 with scenarios
@@ -111,7 +111,7 @@ test "a replacement is grouped by its new text, and an empty group goes" {
     expect ann.put(own_response, submission("Ann", letter_of("c"))).status() == 200
     expect grouped() == "1 | 2"
     expect bo.delete(own_response).status() == 204
-    expect scene.count_of("select count(*) from letter_group") == 1
+    expect count_of("select count(*) from letter_group") == 1
   })
 }
 

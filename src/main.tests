@@ -1,7 +1,8 @@
 import server/scenarios { anonymous }
+import ./samples { letter_of }
 import ./scene {
-  add_topic, grouped, is_stored, letter_of, logged_in, own_response, respondent, submission,
-  tag_path, with_consultation,
+  grouped, is_stored, logged_in, make_topic, own_response, respondent, submission, view,
+  with_consultation,
 }
 
 with scenarios
@@ -12,7 +13,7 @@ test "whatever fails, a replacement or a withdrawal is done whole or not at all"
     (first, second) = (letter_of("a b"), letter_of("a b c"))
     (ann, bo) = (respondent("ann", first), respondent("bo", letter_of("a b unique")))
     admin = logged_in("admin")
-    expect admin.put(tag_path(add_topic(admin, "Hours").int_at("id"), 1), "").status() == 204
+    make_topic(admin, [1])
 
     (replaced, withdrawn) = simulate(() => {
       (ann.put(own_response, submission("Ann", second)), bo.delete(own_response))
@@ -24,7 +25,6 @@ test "whatever fails, a replacement or a withdrawal is done whole or not at all"
     expect is_gone or withdrawn.end is not :status(204)
     expect is_stored("bo@example.com") != is_gone and is_stored("unique") != is_gone
     expect grouped() == if is_gone { "1" } else { "1 2" }
-    expect anonymous().get("/consultations/1/topics/1").int_at("respondents")
-      == if is_gone { 1 } else { 2 }
+    expect anonymous().get(view).int_at("respondents") == if is_gone { 1 } else { 2 }
   })
 }

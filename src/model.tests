@@ -1,7 +1,7 @@
 // Runs generated steps on the server and on a plain model, which calls none of the server's code.
 import json { Json }
 import server/scenarios { Reply, TestClient, anonymous }
-import ./scene { count_of, logged_in, signed_up, submission, with_consultation }
+import ./scene { count_of, logged_in, new_point, signed_up, submission, with_two_consultations }
 
 with scenarios
 
@@ -286,7 +286,7 @@ fn take_point_step(site: Site, edit model: Model, step: PointStep) {
   match step {
     :make(topic, summary, picks) => {
       paragraphs = picks.filter_map(pick => model.pick(pick))
-      body = scene.new_point(summary.text, paragraphs.map(p => site.id_of(p)))
+      body = new_point(summary.text, paragraphs.map(p => site.id_of(p)))
       reply = site.admin.post("{site.topic_path(topic)}/points", body)
       is_refused = model.refuses(topic, summary.text, none)
       expect reply.status()
@@ -594,7 +594,6 @@ fn World.check(self) {
 
 fn World.open() -> World {
   admin = logged_in("admin")
-  expect admin.post("/consultations", `{"title":"Buses"}`).int_at("id") == 2
   var world = World {
     sites: [Site { admin, path: "/consultations/1" }, Site { admin, path: "/consultations/2" }],
     models: [Model {}, Model {}],
@@ -609,7 +608,7 @@ fn World.open() -> World {
 
 test "the server agrees with a plain model" (letters: [Sent; 3], others: [Sent; 2], steps: Steps) {
   set_time_limit(5m)
-  with_consultation(() => {
+  with_two_consultations(() => {
     var world = World.open()
 
     // Start with some responses and tags, so that most steps have something to act on.
@@ -634,7 +633,7 @@ type Later = List<(Person, Sent)> where 1 <= it.size <= 4
 // The steps above seldom send a letter that's like just one side of a join.
 test "letters that follow a join go where the model puts them" (joined: [Sent; 2], later: Later) {
   set_time_limit(5m)
-  with_consultation(() => {
+  with_two_consultations(() => {
     var world = World.open()
     for i, sent in joined { world.take_step(:libraries, :submit(Person.all[i], sent)) }
     world.take_step(:libraries, :join(:ann, :bob))
@@ -650,7 +649,7 @@ type Rounds = List<(PointStep, Step)> where it.size <= 5
 // Few of the first test's steps have a point to act on.
 test "points follow the model as letters and tags change" (letters: [Sent; 3], rounds: Rounds) {
   set_time_limit(5m)
-  with_consultation(() => {
+  with_two_consultations(() => {
     var world = World.open()
     for i, sent in letters { world.take_step(:libraries, :submit(Person.all[i], sent)) }
     world.take_step(:libraries, :point(:make(:hours, :far, [0, 1])))

@@ -1,23 +1,14 @@
 import json
 import tasks
 import server/scenarios { TestClient, anonymous }
+import ./samples { evenings, form, journey, letter_of, no_car, snow, unit_38, ward_40 }
 import ./scene {
-  add_point, add_staff, add_topic, count_of, evenings, is_stored, journey, listed, logged_in,
-  no_car, own_response, respondent, submission, tag_path, unit_38, ward_40, with_consultation,
+  add_point, add_staff, add_topic, all_rows, count_of, is_stored, listed, logged_in, make_topic,
+  new_point, other_response, own_response, respondent, signed_up, submission, tag_path, view,
+  with_consultation, with_topic, with_two_consultations,
 }
 
 with scenarios
-
-const view: Str = "/consultations/1/topics/1"
-
-// Runs a scene that has topic 1, and gives it an analyst.
-fn with_topic(scene: fn(TestClient)) {
-  with_consultation(() => {
-    al = add_staff("al", "analyst")
-    expect add_topic(al, "Travel").int_at("id") == 1
-    scene(al)
-  })
-}
 
 fn send_gather(analyst: TestClient, point: Int, paragraphs: [Int], topic: Str = view) -> Int {
   body = json.object().put("paragraphs", paragraphs).finish()
@@ -55,18 +46,19 @@ fn outline(reader: TestClient, path: Str = view) -> Text {
 }
 
 test "a point needs an analyst, words of their own and paragraphs of its consultation" {
-  with_topic(al => {
+  with_two_consultations(() => {
+    al = add_staff("al", "analyst")
+    make_topic(al, [])
     _ = respondent("Ann", unit_38, "confidential")
     bo = respondent("Bo", no_car)
-    expect logged_in("admin").post("/consultations", `{"title":"Buses"}`).status() == 201
-    expect bo.put("/consultations/2/response", submission("Bo", journey)).status() == 201
+    expect bo.put(other_response, submission("Bo", journey)).status() == 201
 
     expect add_point(al, unit_38.upper_ascii(), [2]).status() == 409
     expect add_point(al, "\u{200b}", [2]).status() == 400
     expect add_point(al, journey, []).status() == 400
     expect add_point(al, journey, [2, 3]).status() == 404
     expect add_point(al, journey, [2], topic: 2).status() == 404
-    expect al.post("/consultations/2/topics/1/points", scene.new_point("Far.", [3])).status() == 404
+    expect al.post("/consultations/2/topics/1/points", new_point("Far.", [3])).status() == 404
     expect add_point(bo, journey, [2]).status() == 403
     expect listed(al, "untagged=true") == [2, 1]
 
@@ -99,7 +91,7 @@ test "a space beside a comma tells two topics apart, but not two summaries" {
     al = add_staff("al", "analyst")
     names = ["Bus, rail", "BUS,  RAIL", "Bus,rail"]
     expect names.map(name => add_topic(al, name).status()) == [201, 409, 201]
-    _ = (respondent("Ann", scene.form), respondent("Bo", scene.snow))
+    _ = (respondent("Ann", form), respondent("Bo", snow))
     expect add_point(al, "Bus, rail", [1]).status() == 201
     expect add_point(al, "Bus,rail", [2]).status() == 409
   })
@@ -167,14 +159,15 @@ test "rewording a point frees its old summary, and takes the new one" {
 }
 
 test "a refused request leaves every point and tag as it was" {
-  with_topic(al => {
+  with_two_consultations(() => {
+    al = add_staff("al", "analyst")
+    make_topic(al, [])
     ann = respondent("Ann", "{unit_38}\n\n{no_car}\n\n{ward_40}")
-    expect logged_in("admin").post("/consultations", `{"title":"Buses"}`).status() == 201
-    expect ann.put("/consultations/2/response", submission("Ann", unit_38)).status() == 201
+    expect ann.put(other_response, submission("Ann", unit_38)).status() == 201
     expect add_topic(al, "Cost").status() == 201
     expect add_point(al, journey, [1]).status() == 201
     expect add_point(al, "No car.", [2]).status() == 201
-    before = scene.all_rows()
+    before = all_rows()
 
     expect send_gather(al, 1, []) == 400 and send_gather(al, 1, List.filled(1_001, 2)) == 400
     expect send_gather(al, 1, [2, 3, 4]) == 404
@@ -196,7 +189,7 @@ test "a refused request leaves every point and tag as it was" {
       expect client.delete("{topic}/points/{point}").status() == status
     }
 
-    expect scene.all_rows() == before
+    expect all_rows() == before
   })
 }
 
@@ -266,7 +259,7 @@ test "a point stands in for its paragraphs, in just its own topic" {
 
 test "tied arguments are paged with points first, even if they share ids with paragraphs" {
   with_topic(al => {
-    _ = respondent("Ann", scene.letter_of("a b c d"), "anonymous")
+    _ = respondent("Ann", letter_of("a b c d"), "anonymous")
     for paragraph in [1, 2] {
       expect al.put(tag_path(1, paragraph), "").status() == 204
       expect add_point(al, "Point {paragraph}", [paragraph + 2]).int_at("id") == paragraph
@@ -303,7 +296,7 @@ test "the public sees a point only while it has a supporter who isn't confidenti
       expect outline(reader) == "1" and reader.get(supporters).status() == 404
     }
 
-    (bo, signed) = (scene.signed_up("bo"), "Bo Chan cannot drive that far.")
+    (bo, signed) = (signed_up("bo"), "Bo Chan cannot drive that far.")
     expect bo.put(own_response, submission("Bo Chan", signed, "anonymous")).status() == 201
     expect send_gather(al, 1, [2]) == 204
     expect outline(anonymous()) == "2 | point 1: 2"

@@ -4,22 +4,15 @@
 import server/scenarios { Reply, TestClient, anonymous }
 import server/two_worlds
 import ./scene {
-  add_topic, logged_in, own_response, signed_up, submission, tag_path, with_consultation,
+  add_point, logged_in, make_topic, own_response, signed_up, submission, view, with_consultation,
 }
 
 with scenarios
-
-const view: Str = "/consultations/1/topics/1"
 
 fn send(client: TestClient, name: Str, text: Str, publication: Str) -> Reply {
   reply = client.put(own_response, submission(name, text, publication))
   expect reply.status() == 201
   reply
-}
-
-fn tag(admin: TestClient, paragraphs: [Int]) {
-  expect add_topic(admin, "Hours").status() == 201
-  for paragraph in paragraphs { expect admin.put(tag_path(1, paragraph), "").status() == 204 }
 }
 
 // A page's cursor could give away a row that isn't shown.
@@ -44,7 +37,7 @@ test "no reply depends on a hidden name, even for an admin" {
       },
     )
     _ = send(admin, "Max", "Yes.", "named")
-    tag(admin, [1])
+    make_topic(admin, [1])
     expect anonymous().get(view).int_at("respondents") == 3
     worlds.also_get(short_pages + ["/consultations/1/groups/1/responses?limit=1"])
   })
@@ -63,7 +56,7 @@ test "no public reply depends on confidential words" {
       () => send(con, "Con", "YES.\n\nZigzags.\n\nOther.", "confidential"),
     )
     _ = send(bo, "Bo", "Yes.\n\nGuess.\n\nMine.", "named")
-    tag(logged_in("admin"), [1, 2, 6])
+    make_topic(logged_in("admin"), [1, 2, 6])
     expect anonymous().get(view).int_at("arguments.items.size") == 2
     worlds.also_get(
       short_pages + ["{view}/arguments/2/supporters", "{view}/arguments/3/supporters"]
@@ -81,7 +74,7 @@ test "no public reply depends on an anonymous sender's signed paragraph" {
       () => send(ann, "Ash", "Yes.\n\nYours,\nASH", "anonymous"),
       () => send(ann, "王伟", "Yes.\n\n我是王伟。", "anonymous"),
     )
-    tag(logged_in("admin"), [1, 2])
+    make_topic(logged_in("admin"), [1, 2])
     expect anonymous().get(view).int_at("arguments.items.size") == 1
     worlds.also_get(short_pages + ["{view}/arguments/2/supporters"])
   })
@@ -93,12 +86,12 @@ test "no public reply depends on the summary of a point that's only supported in
     (con, admin) = (signed_up("con"), logged_in("admin"))
     _ = send(admin, "Max", "Yes.", "named")
     _ = send(con, "Con", "No.", "confidential")
-    tag(admin, [1])
+    make_topic(admin, [1])
     _ = worlds.secretly_either(
       owner: admin,
       outsiders: [anonymous()],
-      () => scene.add_point(admin, "Aah.", [2]),
-      () => scene.add_point(admin, "Zigzags.", [2]),
+      () => add_point(admin, "Aah.", [2]),
+      () => add_point(admin, "Zigzags.", [2]),
     )
     expect admin.get(view).int_at("arguments.items.0.point") == 1
     worlds.also_get(short_pages + ["{view}/points/1/supporters"])
@@ -117,8 +110,8 @@ test "no public reply depends on the hidden copy that staff get as a point's exa
       () => send(con, "Zoë", "Zigzags.\n\nYES.", "confidential"),
     )
     _ = send(admin, "Bo", "Yes.", "named")
-    tag(admin, [])
-    expect scene.add_point(admin, "Agreed.", [1, 2]).status() == 201
+    make_topic(admin, [])
+    expect add_point(admin, "Agreed.", [1, 2]).status() == 201
     expect anonymous().get(view).json_at("arguments.items.0.example")
       == `{"paragraph":2,"text":"Yes.","name":"Bo"}`
     worlds.also_get(short_pages)

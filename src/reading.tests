@@ -1,8 +1,6 @@
 import server/scenarios { TestClient, anonymous }
-import ./scene {
-  add_staff, form, last_bus, letter_of, own_response, paragraph_on, respondent, snow,
-  with_consultation,
-}
+import ./samples { form, last_bus, letter_of, paragraph_on, snow }
+import ./scene { add_staff, own_response, respondent, with_consultation, with_two_consultations }
 
 with scenarios
 
@@ -83,9 +81,8 @@ test "staff only see the names of those who chose to be named" {
 }
 
 test "only staff read groups and responses, and only in their own consultation" {
-  with_consultation(() => {
+  with_two_consultations(() => {
     (sue, ann) = (add_staff("sue", "supervisor"), respondent("ann", letter_of("a")))
-    expect sue.post("/consultations", `{"title":"Buses"}`).status() == 201
     for path in ["groups/1/text", "groups/1/responses", "responses/1"] {
       expect sue.get("/consultations/1/{path}").status() == 200
       expect sue.get("/consultations/2/{path}").status() == 404

@@ -1,8 +1,9 @@
 import tasks
 import server/scenarios { Reply, TestClient }
+import ./samples { evenings, form, last_bus, letter_of, snow }
 import ./scene {
-  add_staff, evenings, form, grouped, last_bus, snow, letter_of, own_response, respondent,
-  signed_up, submission, with_consultation,
+  add_staff, grouped, other_response, own_response, respondent, signed_up, submission,
+  with_consultation, with_two_consultations,
 }
 
 with scenarios
@@ -210,11 +211,10 @@ test "copies end up in the joined group, whether they come before the join or af
 }
 
 test "a refused regrouping changes nothing" {
-  with_consultation(() => {
+  with_two_consultations(() => {
     (sue, al) = (add_staff("sue", "supervisor"), add_staff("al", "analyst"))
     for i, words in ["a", "a", "b"] { _ = respondent("person{i}", letter_of(words)) }
-    expect sue.post("/consultations", `{"title":"Buses"}`).status() == 201
-    expect sue.put("/consultations/2/response", submission("Sue", letter_of("a"))).status() == 201
+    expect sue.put(other_response, submission("Sue", letter_of("a"))).status() == 201
 
     expect ask(al, "1/join", `{"groups":[2]}`).status() == 403
     expect ask(al, "1/divide", `{"move":{"responses":[1]}}`).status() == 403

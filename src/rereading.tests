@@ -1,7 +1,9 @@
 import sql
 import server/scenarios { anonymous, kill, start }
 import ./old_builds { Letter, stored_topic, with_upgrade }
-import ./scene { count_of, grouped, logged_in, respondent }
+import ./scene {
+  count_of, expect_all_kept_back, grouped, is_stored, listed, logged_in, respondent, view,
+}
 
 with scenarios
 
@@ -31,7 +33,7 @@ test "letters from an older build get today's marks and paragraphs, and keep the
   with_upgrade(:before_mark_stale_consultations, letters, more, () => {
     _ = respondent("Cy", "Keep the „café“, please.\n\nOpen late, please.")
     for _ in 0..2 {
-      cafe = anonymous().get("/consultations/1/topics/1")
+      cafe = anonymous().get(view)
       expect cafe.int_at("arguments.items.size") == 1
       expect cafe.json_at("arguments.items.0.named.items") == `["Ann","Bo","Cy"]`
 
@@ -55,7 +57,6 @@ test "a stored paragraph is kept back if it has a word of its anonymous sender's
   parts = lines.map(line => "{line}\n\n")
   letter = Letter { name: "Dr Ann M. Smith", publication: "anonymous", parts }
   with_upgrade(:before_reread_for_words_of_names, [letter], [stored_topic("Wards")], () => {
-    view = "/consultations/1/topics/1"
     topic = anonymous().get(view)
     expect topic.int_at("respondents") == 1
     expect topic.int_at("arguments.items.size") == 2
@@ -72,7 +73,7 @@ test "a stored letter keeps its cuts, group and tags, though a new copy is cut d
     _ = respondent("Bo", text)
     expect grouped() == "1 | 2"
     expect count_of("select count(*) from part") == 3
-    topic = anonymous().get("/consultations/1/topics/1")
+    topic = anonymous().get(view)
     expect topic.text_at("arguments.items.0.text") == text
     expect topic.json_at("arguments.items.0.named.items") == `["Ann"]`
   })
@@ -90,7 +91,7 @@ test "rewordings are found among stored letters" {
   with_upgrade(:before_create_point, letters, [stored_topic("Travel", tagging: "id = 3")], () => {
     queries = ["like=1", "like=2", "like=6", "like=1&untagged=true"]
     admin = logged_in("admin")
-    expect queries.map(query => scene.listed(admin, query)) == [[5, 3, 2], [], [], [5, 2]]
+    expect queries.map(query => listed(admin, query)) == [[5, 3, 2], [], [], [5, 2]]
   })
 }
 
@@ -103,7 +104,7 @@ test "a stored paragraph is kept back if its sender's name has an ending or a fo
     ("Jose Garcia", "Submitted by J. García¹, University of Leeds"),
   ].map(((name, text)) => Letter { name, publication: "anonymous", parts: [text] })
   with_upgrade(:before_reread_for_endings_and_footnotes, letters, [stored_topic("Wards")], () => {
-    scene.expect_all_kept_back(logged_in("admin"), 5)
+    expect_all_kept_back(logged_in("admin"), 5)
   })
 }
 
@@ -133,6 +134,6 @@ test "paragraphs that become one keep a point in each topic, and leave none empt
   with_upgrade(:before_reread_for_endings_and_footnotes, [letter], [points], () => {
     expect logged_in("admin").get("/consultations/1/paragraphs").json_at("items")
       == `[{"id":1,"text":"Far.","senders":1,"topics":[1,2,3,4],"points":[1,2,3,4]}]`
-    expect not scene.is_stored("Summary 5")
+    expect not is_stored("Summary 5")
   })
 }

@@ -1,9 +1,10 @@
 import tasks
 import server/scenarios { TestClient, anonymous, kill, move_clock, start }
 import server/test_db
+import ./samples { form, last_bus, snow }
 import ./scene {
-  add_topic, form, last_bus, logged_in, other_response, own_response, signed_up, snow, submission,
-  tag_path, with_consultation, with_two_consultations,
+  add_staff, count_of, is_stored, kept_rows, logged_in, login_of, make_topic, other_response,
+  own_response, signed_up, submission, view, with_consultation, with_two_consultations,
 }
 
 with scenarios
@@ -17,13 +18,13 @@ test "a late retry doesn't undo a request for anonymity" {
     (ann, admin) = (signed_up("ann"), logged_in("admin"))
     expect send(ann, "k1", submission("Ann", form)) == 201
     expect send(ann, "k2", submission("Ann", form, "anonymous")) == 200
-    expect admin.put(tag_path(add_topic(admin, "Closure").int_at("id"), 1), "").status() == 204
+    make_topic(admin, [1])
 
     expect send(ann, "k1", submission("Ann", form)) == 409
     expect send(ann, "k2", submission("Ann", last_bus)) == 409
     now = ann.get(own_response)
     expect now.text_at("text") == form and now.text_at("publication") == "anonymous"
-    topic = anonymous().get("/consultations/1/topics/1")
+    topic = anonymous().get(view)
     expect topic.int_at("arguments.items.0.supporters") == 1
     expect topic.json_at("arguments.items.0.named.items") == "[]"
 
@@ -35,7 +36,7 @@ test "a late retry doesn't undo a request for anonymity" {
 
 test "a late retry doesn't bring back a withdrawn response, and keys go with their account" {
   with_two_consultations(() => {
-    id = anonymous().post("/accounts", scene.login_of("ann")).text_at("id")
+    id = anonymous().post("/accounts", login_of("ann")).text_at("id")
     ann = logged_in("ann")
     expect ann.put(other_response, submission("Ann", form)).status() == 201
     expect send(ann, "k1", submission("Ann", snow)) == 201
@@ -45,7 +46,7 @@ test "a late retry doesn't bring back a withdrawn response, and keys go with the
     expect ann.get(own_response).status() == 404
     expect ann.put(own_response, submission("Ann", snow)).status() == 201
     expect ann.delete("/account").status() == 204
-    expect not scene.is_stored(id)
+    expect not is_stored(id)
   })
 }
 
@@ -84,18 +85,18 @@ test "an empty key is no key" {
 
 test "all that a key leaves after a withdrawal is its account, its own hash and the time" {
   with_two_consultations(() => {
-    id = anonymous().post("/accounts", scene.login_of("ann")).text_at("id")
+    id = anonymous().post("/accounts", login_of("ann")).text_at("id")
     ann = logged_in("ann")
     expect ann.put(other_response, submission("Ann", form)).status() == 201
-    before = scene.kept_rows()
+    before = kept_rows()
     expect send(ann, "k1", submission("Ann", snow)) == 201
     expect ann.delete(own_response).status() == 204
 
-    expect scene.kept_rows().count(row => not before.has(row)) == 1
+    expect kept_rows().count(row => not before.has(row)) == 1
     expect test_db.rows(
       "select (to_jsonb(used_key) - 'used_at' - 'digest')::text from used_key"
     )[0][0] == "\{\"member_id\": \"{id}\"}"
-    expect scene.count_of(
+    expect count_of(
       "select count(*) from used_key where digest = sha256(convert_to(member_id || ' k1', 'UTF8'))"
     ) == 1
   })
@@ -173,7 +174,7 @@ test "for a day, no retry changes any response" (drawn: Steps) {
   set_time_limit(5m)
   with_two_consultations(() => {
     // Staff keep their accounts when they withdraw.
-    clients = Person.all.map(person => scene.add_staff(person.name, "analyst"))
+    clients = Person.all.map(person => add_staff(person.name, "analyst"))
     var model = Model {}
 
     // Start with some used keys, since most drawn submissions are refused or have none.
@@ -217,7 +218,7 @@ test "of submissions that share a key and arrive at once, one is saved" {
     })
 
     expect statuses.sorted() == [201, 409, 409]
-    for i, status in statuses { expect scene.is_stored("Letter {i}.") == (status == 201) }
+    for i, status in statuses { expect is_stored("Letter {i}.") == (status == 201) }
   })
 }
 

@@ -1,4 +1,4 @@
-// Helpers for the tests that run the real server beside an empty database.
+// Helpers for the tests that run the real server beside a database. samples.tests has texts.
 import json
 import sql
 import server/db { Schema }
@@ -7,6 +7,8 @@ import server/test_db
 import ./database
 import ./main
 
+// ## Starting a scene
+
 pub fn with_server(scene: fn()) { with_database(database.Migrations.steps, [], scene) }
 
 // The server starts on a database that has had these migrations, and then these inserts.
@@ -14,6 +16,26 @@ pub fn with_database(migrations: [db.Step], inserts: [Sql], scene: fn()) {
   settings: [Str] = ["ADMIN_EMAIL=admin@example.com", "ADMIN_PASSWORD=a long password"]
   test_db.run(main.main, migrations, settings: settings, inserts: inserts, scene)
 }
+
+// Runs a scene on a server that has consultation 1.
+pub fn with_consultation(scene: fn()) {
+  with_server(() => {
+    expect logged_in("admin").post("/consultations", `{"title":"Libraries"}`).int_at("id") == 1
+    scene()
+  })
+}
+
+pub fn with_two_consultations(scene: fn()) {
+  with_consultation(() => {
+    expect logged_in("admin").post("/consultations", `{"title":"Buses"}`).int_at("id") == 2
+    scene()
+  })
+}
+
+// Runs a scene that has consultation 1 and its topic 1, and gives it an analyst.
+pub fn with_topic(scene: fn(TestClient)) { with_consultation(() => scene(tag_everything())) }
+
+// ## People and their responses
 
 pub fn login_of(name: Str) -> Text {
   json.object().put("email", "{name}@example.com").put("password", "a long password").finish()
@@ -37,21 +59,6 @@ pub fn add_staff(name: Str, role: Str) -> TestClient {
   as_user(name).with_login(account)
 }
 
-// Runs a scene on a server that has consultation 1.
-pub fn with_consultation(scene: fn()) {
-  with_server(() => {
-    expect logged_in("admin").post("/consultations", `{"title":"Libraries"}`).int_at("id") == 1
-    scene()
-  })
-}
-
-pub fn with_two_consultations(scene: fn()) {
-  with_consultation(() => {
-    expect logged_in("admin").post("/consultations", `{"title":"Buses"}`).int_at("id") == 2
-    scene()
-  })
-}
-
 pub const own_response: Str = "/consultations/1/response"
 pub const other_response: Str = "/consultations/2/response"
 
@@ -65,6 +72,8 @@ pub fn respondent(name: Str, text: Str, publication: Str = "named") -> TestClien
   expect client.put(own_response, submission(name, text, publication)).status() == 201
   client
 }
+
+// ## What the database has
 
 pub fn count_of(query: Sql) -> Int {
   cell = test_db.rows(query)[0][0] else panic("a count is never null")
@@ -88,25 +97,6 @@ pub fn kept_rows() -> List<Text> {
 
 pub fn is_stored(text: Str) -> Bool { all_rows().any(row => row.contains(text)) }
 
-// A letter with a long paragraph for each word, so that each counts toward grouping.
-pub fn letter_of(words: Str) -> Text { words.words().map(word => paragraph_on(word)).join("\n\n") }
-
-pub fn paragraph_on(word: Str) -> Text { "I ask the minister to think again about matter {word}." }
-
-// This has too many letters to be a line of wrapped text.
-pub const wide_line: Str = "I am writing to object to the proposed closure of the maternity unit at Northfield Hospital, which serves over 3,000 families each year."
-
-pub const evenings: Str = "The library must stay open in the evenings, when people can use it."
-
-// A form letter, and two stories that are each longer than it.
-pub const form: Str = "I object to the closure of the maternity unit."
-
-pub const snow: Str =
-  "Our daughter was born there last winter, when the road to the city was closed by snow."
-
-pub const last_bus: Str =
-  "We have no car, and the last bus to the city hospital leaves our village at five."
-
 // The ids of the responses in each group of consultation 1, as in "1 2 | 3".
 pub fn grouped() -> Text {
   groups = test_db.rows("""
@@ -116,6 +106,11 @@ pub fn grouped() -> Text {
   groups.map(cells => cells[0] else panic("a group has a response")).join(" | ")
 }
 
+// ## Topics and points, in consultation 1
+
+// The view of topic 1.
+pub const view: Str = "/consultations/1/topics/1"
+
 pub fn add_topic(analyst: TestClient, name: Str) -> Reply {
   analyst.post("/consultations/1/topics", json.object().put("name", name).finish())
 }
@@ -124,12 +119,20 @@ pub fn tag_path(topic: Int, paragraph: Int) -> Text {
   "/consultations/1/topics/{topic}/arguments/{paragraph}"
 }
 
-// Four wordings of one point, and a summary of it.
-pub const unit_38: Str = "The nearest unit is 38 miles from here."
-pub const no_car: Str = "The nearest unit is 38 miles from here. I have no car."
-pub const ward_40: Str = "The nearest ward is 40 miles from here."
-pub const closest_ward: Str = "The closest ward is 40 miles from here."
-pub const journey: Str = "The journey is too long."
+// Makes topic 1, and tags these paragraphs with it.
+pub fn make_topic(analyst: TestClient, paragraphs: [Int]) {
+  expect add_topic(analyst, "Hours").int_at("id") == 1
+  for paragraph in paragraphs {
+    expect analyst.put(tag_path(1, paragraph), "").status() == 204
+  }
+}
+
+// The same for every paragraph that has been sent. Returns the new analyst who did it.
+pub fn tag_everything() -> TestClient {
+  al = add_staff("al", "analyst")
+  make_topic(al, listed(al, ""))
+  al
+}
 
 pub fn new_point(summary: Str, paragraphs: [Int]) -> Text {
   json.object().put("summary", summary).put("paragraphs", paragraphs).finish()
@@ -148,7 +151,6 @@ pub fn listed(analyst: TestClient, query: Str) -> List<Int> {
 // Topic 1 has a paragraph from each of these people. Expects that only staff are shown those, both
 // as arguments and once they're gathered into a point.
 pub fn expect_all_kept_back(analyst: TestClient, people: Size) {
-  view = "/consultations/1/topics/1"
   topic = anonymous().get(view)
   expect topic.int_at("respondents") == people
   expect topic.json_at("arguments.items") == "[]"

@@ -1,9 +1,8 @@
 import tasks
 import server/scenarios { anonymous, kill, start }
 import server/test_db
-import ./scene {
-  count_of, own_response, respondent, signed_up, submission, wide_line, with_consultation,
-}
+import ./samples { wide_line }
+import ./scene { count_of, own_response, respondent, signed_up, submission, with_consultation }
 
 with scenarios
 

@@ -1,6 +1,8 @@
 import server/scenarios
+import ./samples { closest_ward, journey, no_car, unit_38, ward_40 }
 import ./scene {
-  add_staff, listed, own_response, respondent, submission, tag_path, with_consultation,
+  add_point, add_staff, is_stored, listed, logged_in, make_topic, other_response, own_response,
+  respondent, submission, tag_path, view, with_consultation, with_two_consultations,
 }
 
 with scenarios
@@ -33,8 +35,7 @@ test "a tag lasts as long as its topic, and as anyone sends its paragraph" {
   with_consultation(() => {
     al = add_staff("al", "analyst")
     (ann, bo) = (respondent("ann", "Shared.\n\nMine."), respondent("bo", "Shared."))
-    _ = scene.add_topic(al, "Hours")
-    for paragraph in [1, 2] { expect al.put(tag_path(1, paragraph), "").status() == 204 }
+    make_topic(al, [1, 2])
 
     expect ann.delete(own_response).status() == 204
     expect bo.put(own_response, submission("Bo", "Mine.\n\nShared.")).status() == 200
@@ -42,16 +43,15 @@ test "a tag lasts as long as its topic, and as anyone sends its paragraph" {
     expect paragraphs.json_at("items.0.topics") == "[]"
       and paragraphs.json_at("items.1.topics") == "[1]"
 
-    expect al.delete("/consultations/1/topics/1").status() == 204
+    expect al.delete(view).status() == 204
     expect al.get(all_paragraphs).json_at("items.1.topics") == "[]"
   })
 }
 
 test "only staff tag, and only within one consultation" {
-  with_consultation(() => {
+  with_two_consultations(() => {
     (sue, ann) = (add_staff("sue", "supervisor"), respondent("ann", "Libraries."))
-    expect sue.post("/consultations", `{"title":"Buses"}`).status() == 201
-    expect ann.put("/consultations/2/response", submission("Ann", "Libraries.")).status() == 201
+    expect ann.put(other_response, submission("Ann", "Libraries.")).status() == 201
     expect scene.add_topic(ann, "Hours").status() == 403
     expect scene.add_topic(sue, "Hours").status() == 201
     expect ann.get(all_paragraphs).status() == 403
@@ -66,39 +66,31 @@ test "a rewording has at least three quarters of a paragraph's words" {
   with_consultation(() => {
     al = add_staff("al", "analyst")
     shouted = "THE NEAREST UNIT IS 38 MILES - FROM HERE!"
-    texts: [Str] = [
-      scene.unit_38,
-      scene.no_car,
-      scene.ward_40,
-      scene.closest_ward,
-      shouted,
-      "* * *",
-    ]
+    texts: [Str] = [unit_38, no_car, ward_40, closest_ward, shouted, "* * *"]
     for i, text in texts { _ = respondent("person{i}", text) }
     expect listed(al, "like=1") == [5, 3, 2]
     expect listed(al, "like=2") == [] and listed(al, "like=6") == []
     next = al.get("{all_paragraphs}?like=1&limit=2").text_at("next")
     expect listed(al, "like=1&after={next}") == [2]
 
-    expect al.put(tag_path(scene.add_topic(al, "Travel").int_at("id"), 3), "").status() == 204
+    make_topic(al, [3])
     expect listed(al, "like=1&untagged=true") == [5, 2]
-    expect scene.add_point(al, scene.journey, [1, 2, 4]).status() == 201
+    expect add_point(al, journey, [1, 2, 4]).status() == 201
     expect listed(al, "like=1&point=1") == [2]
 
-    _ = respondent("bo", scene.no_car)
+    _ = respondent("bo", no_car)
     expect listed(al, "like=1") == [2, 5, 3]
   })
 }
 
 test "rewordings are only sought among one consultation's current paragraphs" {
-  with_consultation(() => {
-    (sue, ann) = (add_staff("sue", "supervisor"), respondent("ann", scene.unit_38))
-    bo = respondent("bo", "{scene.unit_38} Zigzags.", "confidential")
-    expect sue.post("/consultations", `{"title":"Buses"}`).status() == 201
-    expect ann.put("/consultations/2/response", submission("Ann", scene.no_car)).status() == 201
+  with_two_consultations(() => {
+    (sue, ann) = (add_staff("sue", "supervisor"), respondent("ann", unit_38))
+    bo = respondent("bo", "{unit_38} Zigzags.", "confidential")
+    expect ann.put(other_response, submission("Ann", no_car)).status() == 201
     expect listed(sue, "like=1") == [2]
     expect bo.delete(own_response).status() == 204
-    expect listed(sue, "like=1") == [] and not scene.is_stored("zigzags")
+    expect listed(sue, "like=1") == [] and not is_stored("zigzags")
     for id in [2, 3] { expect sue.get("{all_paragraphs}?like={id}").status() == 404 }
   })
 }
@@ -125,7 +117,7 @@ test "rewordings are those that a plain count of words finds" (sentences: [Sente
     })
 
     _ = respondent("ann", texts.join("\n\n"))
-    admin = scene.logged_in("admin")
+    admin = logged_in("admin")
     for at, sentence in sentences {
       words = Word.all.filter(word => sentence.any(pair => pair.0 == word))
       var expected = List<Int>()

@@ -1,25 +1,12 @@
 import tasks
 import server/scenarios { TestClient, anonymous }
+import ./samples { evenings, wide_line }
 import ./scene {
-  add_staff, add_topic, evenings, grouped, logged_in, login_of, own_response, respondent, signed_up,
-  submission, tag_path, wide_line, with_consultation,
+  expect_all_kept_back, grouped, logged_in, login_of, own_response, respondent, signed_up,
+  submission, tag_everything, view, with_consultation,
 }
 
 with scenarios
-
-const view: Str = "/consultations/1/topics/1"
-
-// Makes topic 1, tags every paragraph with it, and returns the analyst.
-fn tag_everything() -> TestClient {
-  al = add_staff("al", "analyst")
-  expect add_topic(al, "Hours").status() == 201
-  paragraphs = al.get("/consultations/1/paragraphs")
-  for i in 0..paragraphs.int_at("items.size") {
-    expect al.put(tag_path(1, paragraphs.int_at("items.{i}.id")), "").status() == 204
-  }
-
-  al
-}
 
 test "a person counts once in a topic, however many paragraphs and submissions they have" {
   with_consultation(() => {
@@ -135,7 +122,7 @@ test "a name is kept back though it has other accents, and an ending or a footno
       expect signed_up("person{i}").put(own_response, sent).status() == 201
     }
 
-    scene.expect_all_kept_back(tag_everything(), 5)
+    expect_all_kept_back(tag_everything(), 5)
   })
 }
 

@@ -1,8 +1,9 @@
 import tasks
 import server/scenarios { Reply, TestClient, anonymous, checkpoint }
+import ./samples { letter_of }
 import ./scene {
-  add_staff, add_topic, kept_rows, letter_of, tag_path, give_role, count_of, is_stored, logged_in,
-  login_of, own_response, respondent, signed_up, submission, with_consultation, other_response,
+  add_staff, add_topic, count_of, give_role, is_stored, kept_rows, logged_in, login_of, make_topic,
+  other_response, own_response, respondent, signed_up, submission, tag_path, with_consultation,
   with_two_consultations,
 }
 
@@ -32,7 +33,7 @@ test "a withdrawal leaves every table as it was before its sender signed up" {
   with_two_consultations(() => {
     (admin, publication) = (logged_in("admin"), each("named", "anonymous", "confidential"))
     _ = respondent("bo", letter_of("a b"))
-    expect admin.put(tag_path(add_topic(admin, "Hours").int_at("id"), 1), "").status() == 204
+    make_topic(admin, [1])
     before = kept_rows()
 
     zelda = respondent("zelda", letter_of("first draft"), publication)

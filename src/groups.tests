@@ -19,14 +19,6 @@ test "form letters are grouped, despite wrapping and personal additions" {
   })
 }
 
-test "a line that has only an invisible character separates paragraphs" {
-  with_consultation(() => {
-    _ = respondent("ann", letter_of("a b"))
-    _ = respondent("bo", letter_of("a b").replace("\n\n", "\n\u{200b}\n"))
-    expect grouped() == "1 2"
-  })
-}
-
 test "greetings don't make a campaign, but the same slogan does" {
   with_consultation(() => {
     for i, body in [letter_of("a"), letter_of("b"), "Yes.", "No.", "no."] {

@@ -1,3 +1,6 @@
+import server/scenarios { anonymous }
+import ./samples { evenings, letter_of, wide_line }
+import ./scene { grouped, own_response, respondent, tag_everything, view, with_consultation }
 import ./text_forms { normalized }
 
 expect cut("One.") == ["One."]
@@ -134,4 +137,34 @@ test "a run is cut at every line if any of them is too wide, and otherwise at no
 
   parts.push("Yours,{ending}Cy")
   expect cut(parts.join("")) == parts
+}
+
+// ## On the server
+
+test "a line that has only an invisible character separates paragraphs" with scenarios {
+  with_consultation(() => {
+    _ = respondent("ann", letter_of("a b"))
+    _ = respondent("bo", letter_of("a b").replace("\n\n", "\n\u{200b}\n"))
+    expect grouped() == "1 2"
+  })
+}
+
+test "a form letter that has lost its blank lines is grouped and counted with its campaign"
+    with scenarios {
+  with_consultation(() => {
+    for name in ["ann", "bo"] { _ = respondent(name, "{wide_line}\n\n{evenings}") }
+    al = tag_everything()
+    text = "Dear Minister,\n{wide_line}\n{evenings}\n\nYours,\nCy"
+    cy = respondent("cy", text)
+    expect grouped() == "1 2 3"
+
+    topic = anonymous().get(view)
+    expect topic.int_at("respondents") == 3 and topic.int_at("arguments.items.size") == 2
+    for i in 0..2 { expect topic.int_at("arguments.items.{i}.supporters") == 3 }
+
+    response = al.get("/consultations/1/responses/3")
+    expect response.json_at("shared") == "[1,2]" and response.int_at("additions.size") == 2
+    expect response.text_at("additions.1.text") == "Yours,\nCy"
+    expect cy.get(own_response).text_at("text") == text
+  })
 }

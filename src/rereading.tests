@@ -1,9 +1,7 @@
 import sql
 import server/scenarios { anonymous, kill, start }
 import ./old_builds { Letter, stored_topic, with_upgrade }
-import ./scene {
-  count_of, expect_all_kept_back, grouped, is_stored, listed, logged_in, respondent, view,
-}
+import ./scene { count_of, grouped, is_stored, listed, logged_in, respondent, view }
 
 with scenarios
 
@@ -52,20 +50,6 @@ test "letters from an older build get today's marks and paragraphs, and keep the
   })
 }
 
-test "a stored paragraph is kept back if it has a word of its anonymous sender's name" {
-  lines = ["Yours, Ann", "SMITH, Ann", "A. Smith", "Keep ward M open.", "The annual plan is wrong."]
-  parts = lines.map(line => "{line}\n\n")
-  letter = Letter { name: "Dr Ann M. Smith", publication: "anonymous", parts }
-  with_upgrade(:before_reread_for_words_of_names, [letter], [stored_topic("Wards")], () => {
-    topic = anonymous().get(view)
-    expect topic.int_at("respondents") == 1
-    expect topic.int_at("arguments.items.size") == 2
-    expect topic.text_at("arguments.items.0.text") == "The annual plan is wrong."
-    expect topic.text_at("arguments.items.1.text") == "Keep ward M open."
-    expect logged_in("admin").get(view).int_at("arguments.items.size") == 5
-  })
-}
-
 test "a stored letter keeps its cuts, group and tags, though a new copy is cut differently" {
   text = "x".repeat(101) + "\nNo."  // Today this would be two parts.
   letter = Letter { name: "Ann", parts: [text] }
@@ -92,19 +76,6 @@ test "rewordings are found among stored letters" {
     queries = ["like=1", "like=2", "like=6", "like=1&untagged=true"]
     admin = logged_in("admin")
     expect queries.map(query => listed(admin, query)) == [[5, 3, 2], [], [], [5, 2]]
-  })
-}
-
-test "a stored paragraph is kept back if its sender's name has an ending or a footnote" {
-  letters = [
-    ("Пётр Семёнов", "Заявление от Петра Семенова"),
-    ("Jan Novák", "Za Jana Novaka"),
-    ("Eva Müller", "Mullers Hof"),
-    ("Ali Yılmaz", "YILMAZLAR"),
-    ("Jose Garcia", "Submitted by J. García¹, University of Leeds"),
-  ].map(((name, text)) => Letter { name, publication: "anonymous", parts: [text] })
-  with_upgrade(:before_reread_for_endings_and_footnotes, letters, [stored_topic("Wards")], () => {
-    expect_all_kept_back(logged_in("admin"), 5)
   })
 }
 

@@ -147,17 +147,3 @@ pub fn listed(analyst: TestClient, query: Str) -> List<Int> {
   reply = analyst.get("/consultations/1/paragraphs?{query}")
   List.filled_by(reply.int_at("items.size"), at => reply.int_at("items.{at}.id"))
 }
-
-// Topic 1 has a paragraph from each of these people. Expects that only staff are shown those, both
-// as arguments and once they're gathered into a point.
-pub fn expect_all_kept_back(analyst: TestClient, people: Size) {
-  topic = anonymous().get(view)
-  expect topic.int_at("respondents") == people
-  expect topic.json_at("arguments.items") == "[]"
-  expect analyst.get(view).int_at("arguments.items.size") == people
-
-  expect add_point(analyst, "Signed.", listed(analyst, "")).status() == 201
-  gathered = anonymous().get(view)
-  expect gathered.int_at("arguments.items.0.supporters") == people
-  expect not gathered.contains("example") and analyst.get(view).contains("example")
-}

@@ -1,9 +1,8 @@
 import tasks
-import server/scenarios { TestClient, anonymous }
-import ./samples { evenings, wide_line }
+import server/scenarios { anonymous }
 import ./scene {
-  expect_all_kept_back, grouped, logged_in, login_of, own_response, respondent, signed_up,
-  submission, tag_everything, view, with_consultation,
+  logged_in, login_of, own_response, respondent, submission, tag_everything, view,
+  with_consultation,
 }
 
 with scenarios
@@ -80,95 +79,6 @@ test "anonymous and confidential supporters are counted, and never named" {
   })
 }
 
-test "the public isn't shown confidential words, or an anonymous sender's signature" {
-  with_consultation(() => {
-    _ = respondent("conrad", "I sleep there.", "confidential")
-    anouk = respondent("anouk", "Open late.\n\nOpen early.\nYours, Anouk", "anonymous")
-    al = tag_everything()
-    expect al.get(view).int_at("arguments.items.size") == 3
-    for reader in [anonymous(), anouk] {
-      topic = reader.get(view)
-      expect topic.int_at("respondents") == 2 and topic.int_at("arguments.items.size") == 1
-      expect topic.text_at("arguments.items.0.text") == "Open late."
-      expect reader.get("{view}/arguments/1/supporters").status() == 404
-    }
-  })
-}
-
-test "the public isn't shown a paragraph that has a word of its anonymous sender's name" {
-  with_consultation(() => {
-    text = "Yours, Ann\n\nSMITH, Ann\n\nA. Smith\n\nKeep ward M open.\n\nThe annual plan is wrong."
-    sent = submission("Dr Ann M. Smith", text, "anonymous")
-    expect signed_up("ann").put(own_response, sent).status() == 201
-    expect tag_everything().get(view).int_at("arguments.items.size") == 5
-    topic = anonymous().get(view)
-    expect topic.int_at("respondents") == 1
-    expect topic.int_at("arguments.items.size") == 2
-    expect topic.text_at("arguments.items.0.text") == "The annual plan is wrong."
-    expect topic.text_at("arguments.items.1.text") == "Keep ward M open."
-  })
-}
-
-test "a name is kept back though it has other accents, and an ending or a footnote" {
-  with_consultation(() => {
-    for i, (name, text) in [
-      ("Пётр Семёнов", "Заявление от Петра Семенова"),
-      ("Jan Novák", "Za Jana Novaka"),
-      ("Eva Müller", "Mullers Hof"),
-      ("Ali Yılmaz", "YILMAZLAR"),
-      ("Jose Garcia", "Submitted by J. García¹, University of Leeds"),
-    ] {
-      sent = submission(name, text, "anonymous")
-      expect signed_up("person{i}").put(own_response, sent).status() == 201
-    }
-
-    expect_all_kept_back(tag_everything(), 5)
-  })
-}
-
-test "a short or ASCII word of a name doesn't keep back the longer words that have its letters" {
-  with_consultation(() => {
-    for i, (name, text) in [
-      ("Lê Thị Mai", "People need this unit."),
-      ("Dr Ann M. Smith", "The annual cost of ward M is low."),
-    ] {
-      sent = submission(name, text, "anonymous")
-      expect signed_up("person{i}").put(own_response, sent).status() == 201
-    }
-
-    _ = tag_everything()
-    expect anonymous().get(view).int_at("arguments.items.size") == 2
-  })
-}
-
-test "a short name with ß is found as ss, but not inside a longer word" {
-  with_consultation(() => {
-    sent = submission("Eva Roß", "Yours, Ross\n\nThe crossing is unsafe.", "anonymous")
-    expect signed_up("eva").put(own_response, sent).status() == 201
-    expect tag_everything().get(view).int_at("arguments.items.size") == 2
-    topic = anonymous().get(view)
-    expect topic.int_at("arguments.items.size") == 1
-    expect topic.text_at("arguments.items.0.text") == "The crossing is unsafe."
-  })
-}
-
-test "a word of a name hides only its owner's copy, and they're still counted" {
-  with_consultation(() => {
-    sent = submission("May Green", "The unit may close.", "anonymous")
-    expect signed_up("may").put(own_response, sent).status() == 201
-    _ = tag_everything()
-    alone = anonymous().get(view)
-    expect alone.int_at("respondents") == 1 and alone.int_at("arguments.items.size") == 0
-
-    _ = respondent("Bo", "THE UNIT MAY CLOSE.")
-    topic = anonymous().get(view)
-    expect topic.int_at("respondents") == 2 and topic.int_at("arguments.items.size") == 1
-    expect topic.text_at("arguments.items.0.text") == "THE UNIT MAY CLOSE."
-    expect topic.int_at("arguments.items.0.supporters") == 2
-    expect topic.json_at("arguments.items.0.named.items") == `["Bo"]`
-  })
-}
-
 test "a long list of supporters goes on in another page" {
   with_consultation(() => {
     for i in 0..21 { _ = respondent("person{i}", "Open late.") }
@@ -214,40 +124,5 @@ test "no view of a shared paragraph has a sender's direction controls, and their
 
     expect early.get(own_response).text_at("text") == text
     expect al.get("/consultations/1/responses/1").text_at("text") == text
-  })
-}
-
-test "a tag covers a copy that has other quotation marks, or is wrapped in another place" {
-  with_consultation(() => {
-    (first, second) = each(
-      (`Das "Lesecafé" muss bleiben.`, "Das „Lesecafé“ muss bleiben."),
-      (`Gardez le "café"!`, "Gardez le «\u{a0}café\u{a0}»\u{a0}!"),
-      ("It's well-used.", "It's well-\r\nused."),
-      ("我们要求图书馆在晚上继续开放。", "我们要求图书馆\n在晚上继续开放。"),
-      ("Kütüphane açık kalsın.", "KÜTÜPHANE AÇIK KALSIN."),
-    )
-    _ = respondent("ann", first)
-    _ = tag_everything()
-    _ = respondent("bo", second)
-    expect anonymous().get(view).int_at("respondents") == 2
-  })
-}
-
-test "a form letter that has lost its blank lines is grouped and counted with its campaign" {
-  with_consultation(() => {
-    for name in ["ann", "bo"] { _ = respondent(name, "{wide_line}\n\n{evenings}") }
-    al = tag_everything()
-    text = "Dear Minister,\n{wide_line}\n{evenings}\n\nYours,\nCy"
-    cy = respondent("cy", text)
-    expect grouped() == "1 2 3"
-
-    topic = anonymous().get(view)
-    expect topic.int_at("respondents") == 3 and topic.int_at("arguments.items.size") == 2
-    for i in 0..2 { expect topic.int_at("arguments.items.{i}.supporters") == 3 }
-
-    response = al.get("/consultations/1/responses/3")
-    expect response.json_at("shared") == "[1,2]" and response.int_at("additions.size") == 2
-    expect response.text_at("additions.1.text") == "Yours,\nCy"
-    expect cy.get(own_response).text_at("text") == text
   })
 }

@@ -66,8 +66,12 @@ def open_consultation(admin):
     return "/consultations/%d" % call("POST", "/consultations", admin, {"title": "Libraries"}, 201)["id"]
 
 
+def add_topic(base, admin):
+    return f"{base}/topics/%d" % call("POST", f"{base}/topics", admin, {"name": "Hours"}, 201)["id"]
+
+
 def tag_most_sent(base, admin, how_many):
-    topic = f"{base}/topics/%d" % call("POST", f"{base}/topics", admin, {"name": "Hours"}, 201)["id"]
+    topic = add_topic(base, admin)
     for paragraph in call("GET", f"{base}/paragraphs", admin)["items"][:how_many]:
         call("PUT", f"{topic}/arguments/{paragraph['id']}", admin, status=204)
     return topic

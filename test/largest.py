@@ -1,10 +1,13 @@
 #!/usr/bin/env python3
-"""Tries the largest letters and examples that the limits allow."""
-from harness import at_once, call, open_consultation, report, run, submit, tag_most_sent
+"""Tries the largest letters, names, keys and examples that the limits allow."""
+from harness import add_topic, at_once, call, open_consultation, report, run, submit, tag_most_sent
+
+MOST_PARAGRAPHS = ("a " * 49 + "\n\n") * 1000
 
 
-def largest_letters(admin, tokens):
-    """A full page of letters, each of 100,000 bytes and 1,000 paragraphs, half of them shared."""
+def largest_campaign(admin, tokens):
+    """A full page of letters, each of 100,000 bytes and 1,000 paragraphs, half of them shared. They're
+    read, regrouped and tagged, another letter follows one of them, and then all are withdrawn."""
     base = open_consultation(admin)
 
     def letter(person):
@@ -14,16 +17,7 @@ def largest_letters(admin, tokens):
     assert len(letter(1).encode()) == 100_000
     ids = at_once(lambda p: submit(base, tokens[p], p, letter(p + 1)), range(50), workers=2)
     submit(base, tokens[0], 0, letter(99), status=200)
-    submit(base, tokens[50], 50, "\x01" * 100_000)  # JSON spells each of these with six bytes.
-    submit(base, tokens[51], 51, "é" * 50_000)
-    most_words = " ".join(first + second for first in "abc" for second in "defghijklmnopqrstuvwxyz")[:200]
-    for text in ["a " * 50_000, ("a " * 49 + "\n\n") * 1000]:
-        call("PUT", f"{base}/response", tokens[51], {"name": most_words, "publication": "anonymous", "text": text})
-    most_stems = " ".join("áa" + first + second for first in "bc" for second in "defghijklmnopqrstuvw")
-    for n, text in enumerate(["¹" * 50_000, ("a " * 49 + "\n\n") * 1000]):
-        body = {"name": most_stems, "publication": "anonymous", "text": text}
-        for status in [200, 409]:
-            call("PUT", f"{base}/response", tokens[51], body, status, key=str(n) * 30_000)
+    submit(base, tokens[50], 50, MOST_PARAGRAPHS)
     group = call("GET", f"{base}/groups", admin)["items"][0]
     assert group["responses"] == 50
     path = f"{base}/groups/{group['id']}"
@@ -38,20 +32,46 @@ def largest_letters(admin, tokens):
     added = letter(8).split("\n\n")[1::2]
     pasted = "\n".join(added + [f"{n:03} " + "ü" * 48 for n in range(499)] + ["x" * 101])
     assert len(pasted.encode()) == 100_000
-    follower = call("GET", f"{base}/responses/{submit(base, tokens[51], 51, pasted, status=200)}", admin)
+    follower = call("GET", f"{base}/responses/{submit(base, tokens[50], 50, pasted, status=200)}", admin)
     assert (follower["group"], len(follower["shared"]), follower["text"]) == (group["id"], 500, pasted)
-    submit(base, tokens[50], 50, "a\n" * 50_000, status=200)
-    too_many = {"name": "Bo", "publication": "named", "text": "a\n" * 49_949 + "x" * 102}
-    call("PUT", f"{base}/response", tokens[50], too_many, status=400)
-    for token in tokens[:52]:
+    for token in tokens:
         call("DELETE", f"{base}/response", token, status=204)
-    report("Largest letters")
+    report("Largest campaign")
+
+
+def largest_paragraphs(admin, tokens):
+    """Letters that are one paragraph of 100,000 bytes, and one whose lines are too many paragraphs."""
+    base = open_consultation(admin)
+    submit(base, tokens[0], 0, "\x01" * 100_000)  # JSON spells each of these with six bytes.
+    submit(base, tokens[1], 1, "é" * 50_000)
+    submit(base, tokens[0], 0, "a\n" * 50_000, status=200)
+    too_many = {"name": "Bo", "publication": "named", "text": "a\n" * 49_949 + "x" * 102}
+    call("PUT", f"{base}/response", tokens[0], too_many, status=400)
+    for token in tokens:
+        call("DELETE", f"{base}/response", token, status=204)
+    report("Largest paragraphs")
+
+
+def longest_names(admin, tokens):
+    """The largest anonymous letters, searched for the names that have the most words and stems. The
+    last two are also retried, with keys of 30,000 bytes."""
+    base, [token] = open_consultation(admin), tokens
+    submit(base, token, 0, "Yes.")
+    most_words = " ".join(first + second for first in "abc" for second in "defghijklmnopqrstuvwxyz")[:200]
+    for text in ["a " * 50_000, MOST_PARAGRAPHS]:
+        call("PUT", f"{base}/response", token, {"name": most_words, "publication": "anonymous", "text": text})
+    most_stems = " ".join("áa" + first + second for first in "bc" for second in "defghijklmnopqrstuvw")
+    for n, text in enumerate(["¹" * 50_000, MOST_PARAGRAPHS]):
+        body = {"name": most_stems, "publication": "anonymous", "text": text}
+        for status in [200, 409]:
+            call("PUT", f"{base}/response", token, body, status, key=str(n) * 30_000)
+    report("Longest names")
 
 
 def largest_examples(admin, tokens):
     """A full page of points, each with an example of 100,000 bytes."""
     base = open_consultation(admin)
-    topic = tag_most_sent(base, admin, 0)
+    topic = add_topic(base, admin)
     expected = []
     for person in range(50):
         text = f"{person:03}" + "\x01" * 99_997
@@ -64,4 +84,4 @@ def largest_examples(admin, tokens):
     report("Largest examples")
 
 
-run((largest_letters, 52), (largest_examples, 50))
+run((largest_campaign, 51), (largest_paragraphs, 2), (longest_names, 1), (largest_examples, 50))

@@ -1,6 +1,6 @@
 #!/usr/bin/env python3
 """Tries a real-sized campaign, and 20,000 rewordings."""
-from harness import at_once, call, open_consultation, report, run, submit, tag_most_sent
+from harness import add_topic, at_once, call, open_consultation, report, run, submit, tag_most_sent
 
 PEOPLE = 400
 
@@ -56,7 +56,7 @@ def rewordings(admin, tokens):
 
     newest = sorted(alike, reverse=True)[:50]
     assert listed(f"like={alike[0]}") == newest
-    topic = tag_most_sent(base, admin, 0)
+    topic = add_topic(base, admin)
     point = call("POST", f"{topic}/points", admin, {"summary": "𐐀" * 500, "paragraphs": alike[:1000]}, 201)["id"]
     for at in range(1000, len(alike), 1000):
         call("POST", f"{topic}/points/{point}/paragraphs", admin, {"paragraphs": alike[at:at + 1000]}, 204)

@@ -1,23 +1,29 @@
 # Consultation responses and campaigns
 
-An HTTP service on Postgres for public consultations. It groups form letters by their shared
-paragraphs, and sets each sender's own additions apart. Analysts tag a paragraph once for everyone
-who sent it, and gather its rewordings into one point. Supervisors join and divide the groups, and
-each topic's view shows its arguments and their supporters. A respondent can replace or withdraw
-their response at any time.
+This is an HTTP service for public consultations, which keeps its data in Postgres. It's for a ministry
+that asks for comment and receives hundreds of nearly identical letters.
+
+It groups form letters by their shared paragraphs, and sets each sender's own additions apart.
+Analysts tag a paragraph once for everyone who sent it, and gather its rewordings into one point.
+Supervisors join and divide the groups, and each topic's view shows its arguments and their
+supporters. A respondent can replace or withdraw their response at any time.
 
 ## Running it
-It needs Postgres 14 or later. `stet build` writes tmp/main, and `stet release` writes a build for
-production to out/.
+You need Stet, and Postgres 14 or later. These commands build the server, and start it at
+http://127.0.0.1:8080 on a development database:
 
     stet build
     export ADMIN_EMAIL=admin@example.com ADMIN_PASSWORD='a long password'
     kit/bin/with-database tmp/main
 
-That serves http://127.0.0.1:8080 on a development database. To use your own, set `DATABASE_URL` and
-run the program directly. `HOST` and `PORT` say where it listens, and `HOSTS` lists the names that it
-answers to. Several copies can share a database. To upgrade, stop the older copies first, since a
-new one may bring the stored letters up to date as it starts. In another shell:
+To use your own database, set `DATABASE_URL` and run the program directly. `HOST` and `PORT` say where
+it listens, and `HOSTS` lists the names that it answers to. Several copies can share a database.
+`stet release` writes a build for production to out/. Read [Limits and warnings](#limits-and-warnings)
+before you open it to the public.
+
+### A first consultation
+With the server running on an empty database, paste this into another shell. It logs the admin in, and
+signs up Ann and Bo:
 
     api() { curl -s -X "$2" "127.0.0.1:8080$3" -H "Authorization: Bearer $1" ${4:+--json "$4"}; echo; }
     token() { curl -s "127.0.0.1:8080$1" --json "{\"email\":\"$2\",\"password\":\"a long password\"}" | sed 's/.*"token":"\([^"]*\)".*/\1/'; }
@@ -25,6 +31,10 @@ new one may bring the stored letters up to date as it starts. In another shell:
     ann=$(token /accounts ann@example.com)
     bo=$(token /accounts bo@example.com)
     form='The library must stay open in the evenings, when people can use it.'
+
+The admin opens a consultation. Ann sends the form letter, and Bo sends it anonymously, with a line of
+his own. They land in one group, where Bo's line is shown as an addition. The admin then tags the form
+letter's paragraph with a topic, which anyone can read:
 
     api $admin POST /consultations '{"title":"Library hours"}'
     api $ann PUT /consultations/1/response '{"name":"Ann","publication":"named","text":"'"$form"'"}'
@@ -38,7 +48,7 @@ The last call prints:
 
     {"id":1,"name":"Evenings","respondents":2,"arguments":{"items":[{"paragraph":1,"text":"The library must stay open in the evenings, when people can use it.","supporters":2,"named":{"items":["Ann"]}}]}}
 
-## Gathering rewordings into a point
+### Gathering rewordings into a point
 A **point** is one argument in a topic: an analyst's summary, in place of the paragraphs that make it.
 To go on from above, three more people say the same thing in their own ways:
 
@@ -65,9 +75,8 @@ The last call prints:
 
     {"id":2,"name":"Travel","respondents":3,"arguments":{"items":[{"point":1,"summary":"The journey is too long.","example":{"paragraph":4,"text":"The nearest branch is 38 miles from here.","name":"Cy"},"supporters":3,"named":{"items":["Cy","Di","Ed"]}}]}}
 
-The **example** is one sender's wording of one of the point's paragraphs. It's the paragraph that the
-most people sent, and then the one with the lowest id, in its earliest respondent's first copy. It's
-chosen afresh at each call, so if Flo sends Ed's paragraph too:
+The **example** is chosen afresh at each call, from the paragraph that the most people sent. So if Flo
+sends Ed's paragraph too:
 
     send Flo 'IT TAKES ME TWO HOURS BY BUS.'
     curl -s 127.0.0.1:8080/consultations/1/topics/2
@@ -76,26 +85,77 @@ the point has:
 
     "example":{"paragraph":6,"text":"It takes me two hours by bus.","name":"Ed"}
 
-Everyone counts toward that choice, but only a copy that the reader may see is quoted (see the table
-of `publication` below). So the public may get a different example from staff's, or no `example` at
-all. It has no `name` unless its sender chose to be named.
+## How it works
+This section has the main rules. NOTES.md has the finer ones, and those that must always hold.
+
+### Paragraphs
+Blank lines separate paragraphs. But if any line in a run of lines that aren't blank has more than 100
+letters and digits, in any script, the run wasn't wrapped, and each of its lines is a paragraph.
+Spaces, punctuation, accent marks and invisible characters don't count toward the 100.
+
+Two paragraphs are the same if they differ only in wrapping, spacing, case, the style of quotation
+marks, invisible characters or how an accent was typed. "Now here" isn't "nowhere", and single
+quotation marks aren't double ones. A tag is on the paragraph, so it covers everyone who sends that.
+
+### Groups
+Every response is in one group. A letter joins a group that has the same letter or one that's like
+it, and otherwise starts its own. A group's **shared text** is the paragraphs that two or more of its
+responses have, and a response's other paragraphs are its **additions**. A supervisor can join or
+divide groups, which **places** every response in them, including those that don't move.
+
+### Who sees what
+Each respondent chooses a `publication`. Everyone is counted, whichever they choose.
+
+| `publication` | Their name is shown to | Their tagged paragraphs are shown to |
+|-|-|-|
+| `named` | everyone | everyone |
+| `anonymous` | nobody | everyone, but only staff see one that has their name, or a word of it |
+| `confidential` | nobody | staff |
+
+"Nobody" includes staff. But staff read each letter as it was sent, with any signature.
+
+### Finding a name
+An anonymous sender's paragraph is kept from the public if it has their name, or a word of it. Counts,
+and other people's copies, aren't affected.
+
+Spaces and punctuation separate a name's words, and only a word of two or more letters counts. So
+"Dr Ann M. Smith" is found in "Yours, Ann" and "A. Smith", but not in "ward M" or "annual". A name is
+found whatever its case, accents, spaces and punctuation. A raised footnote number or another symbol
+doesn't hide it, as in "García¹".
+
+A word that isn't all ASCII is also found inside a longer one. If it has four or more letters, that's
+so whatever the case and accents of either, so "Novák" is found in "NOVAKA". A shorter one has to keep
+its accents, so "Zoë" is found in "Zoës", but "Lê" isn't in "people".
+
+### Points and their examples
+A topic's **arguments** are its points, and its tagged paragraphs that are in none of them.
 
 Gathering a paragraph tags it, and moves it from any other point in that topic. Untagging it takes it
 out. A point goes, with its summary, when its last paragraph leaves for any reason. Its supporters are
 those whose current response has any of its paragraphs, including later senders. The public sees it
 only while one of them is named or anonymous, even if their copy is kept back. Staff see every point.
 
-A request lists 1 to 1,000 paragraphs, and a summary has 1 to 500 characters. A summary is refused
-with 409 if it's the same as a current paragraph in the consultation, since a quotation would outlast
-its sender's withdrawal, or as another summary in the topic.
-**Nothing finds a name, or part of a quotation, in a summary,** so analysts have to keep those out.
+A summary is refused with 409 if it's the same as another summary in the topic. It's also refused if
+it's the same as a current paragraph in the consultation, since a quotation would outlast its sender's
+withdrawal.
 
-`?like=` keeps the other paragraphs that have at least three quarters of that one's distinct words.
+A point's example is one sender's wording of one of its paragraphs. It's the paragraph that the most
+people sent, and then the one with the lowest id, in its earliest respondent's first copy. Everyone
+counts toward that choice, but only a copy that the reader may see is quoted. So the public may get a
+different example from staff's, or no `example` at all. It has no `name` unless its sender chose to be
+named.
+
+### Finding rewordings
+`?like=ID` lists the other paragraphs that have at least three quarters of that one's distinct words.
 Spaces, punctuation and symbols separate words, and differences of typing are set aside as they are for
 paragraphs. Start from a short wording, since it finds longer ones that wouldn't find it.
-**It doesn't know meaning.** It misses the same point in other words, and finds "The nearest branch is
-not 38 miles from here.", so read each paragraph before you gather it. It finds little in a script
-that has no spaces, where a whole clause is one word.
+
+### Retrying a submission
+Send each submission with a new, random `Idempotency-Key` header, and retry it with the same one. For a
+day after it succeeds, any submission from that account with that key gets 409 `key_used` and changes
+nothing, in any consultation. So a late retry can't undo a replacement or a withdrawal. A submission
+that's refused doesn't use up its key, and one with no key is always taken as new. All that's kept is
+a hash of the key and when it was used, and those go with the account.
 
 ## Routes
 The roles are `respondent`, `analyst`, `supervisor` and `admin`, and each includes those before it. A
@@ -135,66 +195,77 @@ These are under `/consultations/:id`:
 | `GET /topics/:id/arguments/:paragraph/supporters` | anyone | All of a paragraph's named supporters, unless it's in one of the topic's points |
 | `GET /topics/:id/points/:point/supporters` | anyone | All of a point's named supporters |
 
-Everyone is counted, whatever their `publication`:
+## Limits and warnings
 
-| `publication` | Their name is shown to | Their tagged paragraphs are shown to |
-|-|-|-|
-| `named` | everyone | everyone |
-| `anonymous` | nobody | everyone, but only staff see one that has their name, or a word of it |
-| `confidential` | nobody | staff |
+### Sizes
+- A response can have 100,000 bytes and 1,000 paragraphs.
+- A sender's name or a topic's name can have 200 characters, and a consultation's title or a point's
+  summary can have 500. Each needs something visible.
+- A request to make a point, or to add to one, lists 1 to 1,000 paragraphs.
 
-Spaces and punctuation separate a name's words, and only a word of two or more letters counts. So
-"Dr Ann M. Smith" is found in "Yours, Ann" and "A. Smith", but not in "ward M" or "annual". That also
-hides some of what a May or a Green writes. Counts, and other people's copies, aren't affected.
-A word that isn't all ASCII is also found inside a longer one. If it has four or more letters, that's
-so whatever the case and accents of either, so "Novák" is found in "NOVAKA", and "René" in "renewal". A
-shorter one has to keep its accents, so "Zoë" is found in "Zoës", but "Lê" isn't in "people". A raised
-footnote number or another symbol doesn't hide a name, as in "García¹".
-
-One Chinese or Korean character isn't a word of a name, so an anonymous "김 민수" or "王 伟" who signs
-with just the surname is published. So is "山田太郎" as "山田", since that name has no space.
-**A nickname, an address or a phone number isn't found,** so analysts should look before they tag.
-
-Blank lines separate paragraphs. But if any line in a run of lines that aren't blank has more than 100
-letters and digits, in any script, the run wasn't wrapped, and each of its lines is a paragraph.
-Spaces, punctuation, accent marks and invisible characters don't count toward the 100. So very wide
-wrapping is read as paragraphs, and short paragraphs with no blank lines between them are read as one.
-
-A response can have 100,000 bytes and 1,000 paragraphs. NOTES.md says how letters are matched.
-
-### Retrying a submission
-Send each submission with a new, random `Idempotency-Key` header, and retry it with the same one. For a
-day after it succeeds, any submission from that account with that key gets 409 `key_used` and changes
-nothing, in any consultation. So a late retry can't undo a replacement or a withdrawal. A submission
-that's refused doesn't use up its key, and one with no key is always taken as new. All that's kept is
-a hash of the key and when it was used, and those go with the account.
-
-## Warnings
+### What can give a sender away
+- **Tagging publishes at once,** so analysts should look before they tag.
+- **A nickname, an address or a phone number isn't found.**
+- **Some signatures aren't found,** such as "DeLuca" for De Luca, "Smiths" for Smith, "Mueller" for
+  Müller, and "झा", which is one letter and a vowel sign. One Chinese or Korean character isn't a word
+  of a name, so an anonymous "김 민수" or "王 伟" who signs with just the surname is published. So is
+  "山田太郎" as "山田", since that name has no space.
+- **Analysts have to keep names and quotations out of summaries and topics' names.** Nothing finds a
+  name, or part of a quotation, in a summary, and one that puts a whole paragraph in quotation marks is
+  accepted. A topic's name isn't compared with any paragraph.
+- **A hidden letter gives away two things.** Its sender is counted, so the public can tell that
+  somebody unnamed sent a tagged paragraph. And ids are serial, so their gaps show how many paragraphs
+  were sent in between.
 - **A tagged confidential paragraph can be confirmed by guessing it.** Whoever sends the same words
   can have their own copy shown in the topic, with a count that includes the confidential sender.
   If it's in a point, they become a supporter, and the public then sees that point's summary.
-  A point's choice of example can also show which of its paragraphs somebody unnamed sent.
-- **The public views have no rate limit,** and count afresh at each call, so put one in front of the
-  server. With 23,000 responses and 24 topics, 40 calls at once delayed others by a second.
+- **A point's choice of example** can show which of its paragraphs somebody unnamed sent, or that a
+  paragraph has a word of an anonymous sender's name.
+- **A withdrawal only deletes rows.** It doesn't reach the database's backups, or the random account
+  ids in the server's log.
 
-## Limits
-- **Some signatures aren't found,** such as "DeLuca" for De Luca, "Smiths" for Smith, "Mueller" for
-  Müller, and "झा", which is one letter and a vowel sign.
-- **Analysts have to keep quotations out of topics' names and summaries.** A topic's name isn't compared
-  with any paragraph, and a summary that puts a whole paragraph in quotation marks is accepted.
-- **Names aren't verified.** An early respondent can become any example's sender, under any name, by
-  replacing their letter with that paragraph.
-- **A greeting or "> " that's typed within a paragraph makes it a different one,** which needs its own
-  tag. Spacing alone never does, even beside a tick box, so `Agree X    Disagree` and
-  `Agree    X Disagree` are one paragraph.
-- **A long mail footer can unite opposed campaigns,** until a supervisor divides them. A campaign that
-  starts as two groups needs a supervisor's join.
+### People and their responses
+- **A person is an account,** named by an email address. No mail is sent, so addresses aren't confirmed
+  and a forgotten password can't be reset. Someone with two addresses counts twice, and a refused
+  sign-up shows that an address has an account.
+- **Names aren't verified,** and keep any controls for the direction of text. An early respondent can
+  become any example's sender, under any name, by replacing their letter with that paragraph.
 - **A withdrawal ignores its `Idempotency-Key`.** So a late retry of one removes a response that was
   sent after it.
-- **Paging can miss an argument** whose count changes between pages.
 - **Mending a typo can end a point,** if nobody else sent its last paragraph.
+- **Consultations don't close.**
+
+### Matching text
+- **Some unsigned paragraphs are kept back,** such as some of what an anonymous May or Green writes,
+  René's "renewal", and Asa's "as a".
+- **Very wide wrapping is read as paragraphs,** and short paragraphs with no blank lines between them
+  are read as one.
+- **A greeting or "> " that's typed within a paragraph makes it a different one,** which needs its own
+  tag. Spacing alone never does, even beside a tick box, so `Agree X    Disagree` and
+  `Agree    X Disagree` are one paragraph. The emoji flags of England and Scotland are the same too.
+- **A long mail footer or quotation can unite opposed campaigns,** until a supervisor divides them.
+  Two letters that quote the same long question and answer "Yes" and "No" are grouped together. Topic
+  counts aren't affected. A campaign that starts as two groups needs a supervisor's join.
+- **`?like=` doesn't know meaning.** It misses the same point in other words, and for Cy's paragraph
+  above it would find "The nearest branch is not 38 miles from here.", so read each paragraph before
+  you gather it. It finds little in a script that has no spaces, where a whole clause is one word.
+
+### Running a large consultation
+- **The public views have no rate limit,** and count afresh at each call, so put one in front of the
+  server. With 23,000 responses and 24 topics, 40 calls at once delayed others by a second.
+- **A consultation's writes take turns,** and a submission reads the groups that it may join. On a
+  small machine, one took 0.2 to 0.5 s beside a campaign of 20,000.
+- **`?like=` reads the words of every paragraph** in the consultation. It took 0.1 to 0.4 s among
+  20,000.
+- **A new consultation's views can be slow beside larger ones,** until Postgres analyzes its tables.
+  One took 11 s, and 0.2 s after `analyze` was run by hand.
+- **Paging can miss an argument** whose count changes between pages.
+- **To upgrade, stop the older copies first,** since a new one may bring the stored letters up to date
+  as it starts.
 
 ## What's proved, checked and tested
+`stet prove --thorough` checks the proofs, and `stet test --thorough --scripts` runs the tests.
+
 A letter is stored in **parts**, each of which is its sender's own copy of one paragraph. A part is
 **marked as public** if the public may be shown it once it's tagged.
 
@@ -258,9 +329,8 @@ argument has no more supporters than its topic has respondents.
 - What `?like=` finds, against a plain count of words.
 - That the views follow the marks, and hide names. Scenes are played twice, with different hidden
   names, confidential words, summaries or signatures, and every route has to give outsiders the same
-  replies. That doesn't cover timing, or the two things that NOTES.md says a hidden letter gives away.
-  Nor does it cover the choice of an example, which can show what somebody unnamed sent, or that a
-  paragraph has a word of an anonymous sender's name.
+  replies. That doesn't cover timing. Nor does it cover the two things that a hidden letter gives away,
+  or the choice of an example, which are both among the warnings above.
 - That a retry with its key changes nothing for a day. Another model predicts each reply, as earlier
   submissions are repeated after each generated write.
 - That a withdrawal leaves no other trace. Every table is compared before a sign-up and after its
@@ -268,8 +338,4 @@ argument has no more supporters than its topic has respondents.
 
 Other tests race requests, look for deadlocks, and inject crashes and lost connections. test/load.py
 runs two copies with 400 respondents and with 20,000 paragraphs, and test/largest.py with the largest
-letters and examples.
-
-A consultation's writes take turns, and a submission reads the groups that it may join. On a small
-machine, one took 0.2 to 0.5 s beside a campaign of 20,000. `?like=` reads the words of every
-paragraph in the consultation, and took 0.1 to 0.4 s among 20,000.
+letters, names, keys and examples.

@@ -43,7 +43,7 @@ test "no reply depends on a hidden name, even for an admin" {
   })
 }
 
-// Both letters have Bo's tagged paragraph, and as many others. NOTES.md says why those two facts
+// Both letters have Bo's tagged paragraph, and as many others. README.md says why those two facts
 // aren't secret. Only one has Bo's untagged paragraph, which he can't use to test a guess.
 test "no public reply depends on confidential words" {
   set_time_limit(5m)

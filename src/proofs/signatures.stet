@@ -13,10 +13,7 @@ pub proof fn name_and_words_are_found(name: Str, part: Str) {
     }
   } by {
     signatures_are_found(text, normalized(word))
-    prove name_and_words(name).has(word)
   }
-
-  signatures_are_found(text, normalized(name))
 }
 
 proof fn signatures_are_found(text: [u8], name: [u8]) {

@@ -33,7 +33,13 @@ pub fn with_two_consultations(scene: fn()) {
 }
 
 // Runs a scene that has consultation 1 and its topic 1, and gives it an analyst.
-pub fn with_topic(scene: fn(TestClient)) { with_consultation(() => scene(tag_everything())) }
+pub fn with_topic(scene: fn(TestClient)) {
+  with_consultation(() => {
+    al = add_staff("al", "analyst")
+    make_topic(al, [])
+    scene(al)
+  })
+}
 
 // ## People and their responses
 
